@@ -1,0 +1,68 @@
+// A belt between two machines. Bottles ride along it, and queue at its far end.
+import ./plant { Cause }
+
+pub const capacity = 20
+
+// The belt moves one step in each tick, and a bottle takes up this many steps.
+pub const bottle_width = 3
+pub const length = capacity * bottle_width
+
+pub data Bottle { position: Int, has_moved: Bool = false }
+
+pub type Conveyor {
+  // The bottle that's furthest along comes first.
+  pub readonly bottles: List<Bottle>,
+  // Each step of belt is marked, as it leaves a machine, with what to blame if it arrives empty. So
+  // a gap still names its cause after the machine has been mended. The far end comes first.
+  pub readonly marks: List<Cause>,
+}
+  claim @bottles.size <= capacity
+  claim @marks.size == length
+
+pub fn Conveyor.empty(mark: Cause) -> Conveyor {
+  Conveyor { bottles: [], marks: List.filled(length, mark) }
+}
+
+pub fn Conveyor.full(mark: Cause) -> Conveyor {
+  bottles = List.filled_by(capacity, place => Bottle { position: length - place * bottle_width })
+  Conveyor { bottles, marks: List.filled(length, mark) }
+}
+
+pub fn Conveyor.is_full(self) -> Bool { @bottles.size == capacity }
+
+pub fn Conveyor.has_bottle_ready(self) -> Bool {
+  @bottles.size > 0 and @bottles[0].position == length
+}
+
+// Why there's no bottle for the next machine to take, or none if there is one.
+pub fn Conveyor.shortage(self) -> Cause? {
+  if @has_bottle_ready() { none } else { @marks[0] }
+}
+
+pub fn Conveyor.load(edit self) {
+  proved require not @is_full()
+
+  @bottles.push(Bottle { position: 0 })
+}
+
+pub fn Conveyor.unload(edit self) {
+  proved require @has_bottle_ready()
+
+  _ = @bottles.remove(0)
+}
+
+// Moves the belt one step. It slides under the bottles that have nowhere to go.
+pub fn Conveyor.advance(edit self, mark: Cause) {
+  claim @bottles.size == old @bottles.size
+  claim @marks == (old @marks)[1..] + [mark]
+
+  var limit = length
+  for edit bottle in @bottles {
+    bottle.has_moved = bottle.position < limit
+    if bottle.has_moved { bottle.position += 1 }
+    limit = bottle.position - bottle_width
+  }
+
+  _ = @marks.remove(0)
+  @marks.push(mark)
+}
