@@ -58,6 +58,14 @@ pub fn Machine.hold_up(self) -> Cause {
   }
 }
 
+// What to blame if the stretch of belt that's now leaving this machine arrives empty.
+pub fn Machine.mark(self) -> Cause {
+  match @activity {
+    :starved(cause) | :jammed(cause) if cause.is_jam() => cause
+    else => Cause { station: @station }
+  }
+}
+
 // Runs one tick. `shortage` says why there's no bottle to take, and `blockage` why there's no room
 // to put one down. A jam is blamed only if the machine could otherwise have gone on.
 pub fn Machine.run(edit self, shortage: Cause?, blockage: Cause?) -> Exchange {

@@ -1,0 +1,133 @@
+fn run(edit line: Line, seconds: Int) {
+  for _ in 0..seconds * 10 { line.tick() }
+}
+
+fn running_line() -> Line {
+  var line = Line()
+  run(edit line, 60)
+  line
+}
+
+// Jams a machine for a while, and mends it.
+fn stop(edit line: Line, station: Station, seconds: Int) -> Cause {
+  jam = line.jam(station) else panic("it was already jammed")
+  run(edit line, seconds)
+  line.mend(station)
+  jam
+}
+
+// A reject makes room for one more bottle, so this has to be a minute without any.
+fn charged_in_a_minute(edit line: Line, slow: Station) -> Int {
+  (charged, rejected) = (line.charged(Cause { station: slow }), line.rejected())
+  run(edit line, 60)
+  expect line.rejected() == rejected
+  line.charged(Cause { station: slow }) - charged
+}
+
+test "a healthy line loses no time" {
+  line = running_line()
+  expect line.idle() == 0
+
+  // The first bottle takes 1 s to fill, 18 s on three belts and 2.4 s in three machines.
+  expect line.packed == 39
+}
+
+test "a jam in the filler costs every second that it lasts" {
+  var line = running_line()
+  jam = stop(edit line, :filler, 9)
+  run(edit line, 60)
+  expect line.charged(jam) == 90 and line.idle() == 90
+}
+
+// A conveyor holds 20 bottles, of which 6 are moving anyway, so each absorbs 14 seconds.
+test "a minute's jam costs what the conveyors on the way to the filler can't absorb" {
+  (station, conveyors) = each((Station.rinser, 1), (:capper, 1), (:labeler, 2), (:packer, 3))
+  var line = running_line()
+  jam = stop(edit line, station, 60)
+  run(edit line, 120)
+  expect line.idle() == line.charged(jam)
+
+  // The bottles that are in the machines can be up to a second from finished.
+  expect (line.charged(jam) - (600 - conveyors * 140)).abs() <= 10
+}
+
+test "a jam that the conveyors absorb is charged nothing" {
+  (station, seconds) = each((Station.rinser, 13), (:capper, 13), (:labeler, 27), (:packer, 41))
+  var line = running_line()
+  _ = stop(edit line, station, seconds)
+  run(edit line, 120)
+  expect line.idle() == 0
+}
+
+test "a gap that reaches the filler after the repair is still charged to the jam" {
+  var line = running_line()
+  jam = stop(edit line, :rinser, 18)
+  expect line.idle() == 0
+  run(edit line, 3)
+  expect line.machines.all(machine => machine.jam is none) and line.culprit() == jam
+}
+
+test "two jams that make one gap are each charged their own part of it" {
+  var line = running_line()
+  first = stop(edit line, :rinser, 30)
+  second = stop(edit line, :rinser, 8)
+  run(edit line, 60)
+  expect line.charged(second) == 80 and line.charged(first) == line.idle() - 80
+}
+
+test "a jam in a machine that's blocked anyway is charged nothing" {
+  var line = running_line()
+  packer_jam = line.jam(:packer) else panic("it wasn't jammed")
+  run(edit line, 50)
+  _ = stop(edit line, each(Station.filler, :capper, :labeler), 30)
+  line.mend(:packer)
+  run(edit line, 60)
+  expect line.charges.keys() == [packer_jam]
+}
+
+test "the blame moves to the nearer jam once the further one is mended" {
+  var line = running_line()
+  _ = line.jam(:packer)
+  run(edit line, 50)
+  capper_jam = line.jam(:capper)
+  line.mend(:packer)
+  line.tick()
+  expect line.culprit() == capper_jam
+}
+
+test "a slow machine is charged the difference in speed" {
+  station = each(Station.rinser, :capper, :labeler, :packer)
+  var line = running_line()
+  line.set_speed(station, :slow)
+  run(edit line, 150)
+  expect charged_in_a_minute(edit line, station) == 200
+  expect line.charges.keys() == [Cause { station }]
+}
+
+test "of two slow machines, the slower one is charged it all" {
+  (slow, slower) = each((Station.capper, Station.packer), (:packer, :capper), (:rinser, :labeler))
+  var line = running_line()
+  line.set_speed(slow, :easy)
+  line.set_speed(slower, :crawl)
+  run(edit line, 200)
+  expect charged_in_a_minute(edit line, slower) == 300
+}
+
+test "a filler that's turned down is never idle, but loses output" {
+  var line = Line()
+  line.set_speed(:filler, :crawl)
+  run(edit line, 61)
+  expect line.idle() == 0 and line.turned_down == 300
+}
+
+test "the filler can't be run past its rating" {
+  var line = Line()
+  line.set_speed(:filler, :brisk)
+  expect line.machine(:filler).speed == :rated
+}
+
+test "a machine has one jam at a time" {
+  var line = Line()
+  expect line.jam(:capper) == Cause { station: :capper, jam: 1 }
+  expect line.jam(:capper) is none
+}
