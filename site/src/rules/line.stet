@@ -7,24 +7,35 @@ pub type Line {
   // Conveyor n leads from machine n to the next. The rinser is machine 0, and the filler is 1.
   pub readonly machines: [Machine; 5],
   pub readonly conveyors: [Conveyor; 4],
-  pub readonly ticks: Int = 0,
   pub readonly fed: Int,
   pub readonly filled: Int = 0,
   pub readonly packed: Int = 0,
   pub readonly jam_count: Int = 0,
-  // The ticks that the filler has stood idle, by their cause.
+  // The ticks that the filler has worked and stood idle, and the idle ones by their cause.
+  pub readonly worked: Int = 0,
+  pub readonly idle: Int = 0,
   pub readonly charges: Map<Cause, Int> = Map(),
+  // The ticks that each jam has kept its machine broken.
+  downtimes: Map<Cause, Int> = Map(),
   // The extra ticks that the filler has spent on bottles because it was turned down.
   pub readonly turned_down: Int = 0,
 }
   claim every at in 0..5 { Int(@machines[at].station) == at }
+  claim every mark in @conveyors[0].marks { mark.station == :rinser }
+  claim @machines[0].activity is not :starved(_)
   // Bottles fed in always equal those packed, rejected and still on the line.
   claim @fed == @packed + rejects(@machines) + bottles_in(@machines, @conveyors)
-  // Each tick of the filler's went into a bottle, or else has been charged, and never both.
-  claim @ticks
-    == @filled * rated_cycle + @turned_down + @machines[1].progress + @charges.values().sum()
+  // The filler's idle ticks are all charged, and its other ticks all went into bottles.
+  claim @idle == @charges.values().sum()
+  claim @worked == @filled * rated_cycle + @turned_down + @machines[1].progress
   // Every bottle has been filled, unless it's yet to leave the filler.
   claim @fed == @machines[0].held() + @conveyors[0].bottles.size + @machines[1].held() + @filled
+  // No jam is charged more than it lasted, even counting a gap that's yet to reach the filler.
+  claim every cause: Cause {
+    if cause.is_jam() {
+      @charged(cause) + @conveyors[0].marks.count(mark => mark == cause) <= @downtime(cause)
+    }
+  }
 
 spec fn rejects(machines: [Machine]) -> Int { machines.sum(machine => machine.rejected) }
 
@@ -36,7 +47,7 @@ spec fn bottles_in(machines: [Machine], conveyors: [Conveyor]) -> Int {
 pub fn Line.new() -> Line {
   Line {
     machines: [
-      Machine(:rinser, :brisk),
+      Machine.with_finished_bottle(:rinser, :brisk),
       Machine(:filler, :rated),
       Machine(:capper, :brisk),
       Machine(:labeler, :brisk),
@@ -48,7 +59,7 @@ pub fn Line.new() -> Line {
       Conveyor.empty(Cause { station: :capper }),
       Conveyor.empty(Cause { station: :labeler }),
     ],
-    fed: conveyor.capacity,
+    fed: conveyor.capacity + 1,
   }
 }
 
@@ -65,9 +76,11 @@ pub fn Line.past_filler(self) -> Int {
   @on_line() - @machines[0].held() - @conveyors[0].bottles.size - @machines[1].held()
 }
 
-pub fn Line.idle(self) -> Int { @charges.values().sum() }
+pub fn Line.ticks(self) -> Int { @worked + @idle }
 
 pub fn Line.charged(self, cause: Cause) -> Int { @charges.get(cause) else 0 }
+
+pub fn Line.downtime(self, jam: Cause) -> Int { @downtimes.get(jam) else 0 }
 
 // What the filler stood idle for in the last tick, or none if it worked.
 pub fn Line.culprit(self) -> Cause? { @machine(:filler).activity.idle_for() }
@@ -87,17 +100,88 @@ pub fn Line.jam(edit self, station: Station) -> Cause? {
 
 pub fn Line.mend(edit self, station: Station) { @machines[Int(station)].set_jam(none) }
 
+// Whether a jam is still in its machine, or has left a gap that's on its way to the filler.
+pub fn Line.may_yet_charge(self, jam: Cause) -> Bool {
+  @machine(jam.station).jam == jam.jam or @conveyors[0].marks.has(jam)
+}
+
+// From upstream, a jam has reached the filler when the bottles have run out, and it's that jam's
+// gap that has arrived. From downstream, it's when every conveyor between the two is full.
+spec fn has_reached_filler(line: Line, jam: Cause) -> Bool {
+  if jam.station == :rinser {
+    not line.conveyors[0].has_bottle_ready() and line.conveyors[0].marks[0] == jam
+  } else {
+    line.machine(jam.station).jam == jam.jam
+      and every at in 1..Int(jam.station) { line.conveyors[at].is_full() }
+  }
+}
+
 pub fn Line.tick(edit self) {
   // An idle tick is charged to exactly one cause, and a working tick to none.
   claim every cause: Cause {
     @charged(cause) == old @charged(cause) + (if @culprit() == cause { 1 } else { 0 })
   }
 
-  claim @ticks == old @ticks + 1
+  claim @worked + @idle == old @worked + old @idle + 1
 
-  // The packer goes first, so that the room that one machine makes is there for the one before it.
+  // A jam that the conveyors are still absorbing is charged nothing.
+  claim if @culprit() is some(cause) and cause.is_jam() { has_reached_filler(old self, cause) }
+
+  // Once a jam is over and its gap has gone, it's never charged again.
+  claim every cause: Cause {
+    if cause.is_jam() and not old @may_yet_charge(cause) {
+      not @may_yet_charge(cause) and @culprit() != cause
+    }
+  }
+
+  @run_machines()
+  @close_tick()
+}
+
+// The packer goes first, so that the room that one machine makes is there for the one before it.
+fn Line.run_machines(edit self) {
+  claim identical(@charges, old @charges) and @idle == old @idle
+  claim @worked == old @worked + (if @culprit() is none { 1 } else { 0 })
+  claim @conveyors[0].marks == old @conveyors[0].marks
+  claim every at in 0..5 { @machines[at].jam == (old @machines)[at].jam }
+  claim if @culprit() is some(cause) and cause.is_jam() { has_reached_filler(old self, cause) }
+  claim blame_is_current(self)
+
   for at in reverse 0..5 { @run_machine(at) }
+}
+
+// The rinser marks its belt with a jam only while that has it broken. The filler blames a jam only
+// while that has its machine broken, or else has its gap at the filler.
+spec fn blame_is_current(line: Line) -> Bool {
+  rinser = line.machines[0]
+  if rinser.mark().is_jam() and rinser.broken_by() != rinser.mark() { return false }
+  cause = line.culprit() else return true
+  if not cause.is_jam() { return true }
+  if cause.station == :rinser { return line.conveyors[0].marks[0] == cause }
+  line.machine(cause.station).broken_by() == cause
+}
+
+// Moves the belts, and enters the tick in the books.
+fn Line.close_tick(edit self) {
+  proved require blame_is_current(self)
+  claim identical(@machines, old @machines) and @worked == old @worked
+  claim @conveyors[0].marks == (old @conveyors[0].marks)[1..] + [@machines[0].mark()]
+
+  // A jam lasts for just the ticks in which it has its machine broken.
+  claim every jam: Cause {
+    @downtime(jam)
+      == old @downtime(jam) + (if @machine(jam.station).broken_by() == jam { 1 } else { 0 })
+  }
+
   for at in 0..4 { @conveyors[at].advance(@machines[at].mark()) }
+  for at in 0..5 {
+    if @machines[at].broken_by() is some(jam) { @downtimes.get_or_insert(jam, 0) += 1 }
+  }
+
+  if @machines[1].activity.idle_for() is some(cause) {
+    @idle += 1
+    @charges.get_or_insert(cause, 0) += 1
+  }
 }
 
 fn Line.run_machine(edit self, at: Int) {
@@ -105,12 +189,8 @@ fn Line.run_machine(edit self, at: Int) {
 
   // The rinser never runs out of empties, nor the packer of crates.
   shortage = if at > 0 { @conveyors[at - 1].shortage() } else { none }
-  blockage = if at < 4 and @conveyors[at].is_full() {
-    some(@machines[at + 1].hold_up())
-  } else {
-    none
-  }
-
+  has_room = at == 4 or not @conveyors[at].is_full()
+  blockage = if has_room { none } else { some(@machines[at + 1].hold_up()) }
   spent = @machines[at].progress
   exchange = @machines[at].run(shortage, blockage)
   if exchange.took {
@@ -121,13 +201,10 @@ fn Line.run_machine(edit self, at: Int) {
     if at < 4 { @conveyors[at].load() } else { @packed += 1 }
   }
 
-  if @machines[at].station == :filler {
-    @ticks += 1
-    if exchange.gave != :nothing {
-      @filled += 1
-      @turned_down += spent - rated_cycle
-    }
-
-    if @machines[at].activity.idle_for() is some(cause) { @charges.get_or_insert(cause, 0) += 1 }
+  if @machines[at].station != :filler { return }
+  if @machines[at].activity == :working { @worked += 1 }
+  if exchange.gave != :nothing {
+    @filled += 1
+    @turned_down += spent - rated_cycle
   }
 }

@@ -26,7 +26,7 @@ fn charged_in_a_minute(edit line: Line, slow: Station) -> Int {
 
 test "a healthy line loses no time" {
   line = running_line()
-  expect line.idle() == 0
+  expect line.idle == 0
 
   // The first bottle takes 1 s to fill, 18 s on three belts and 2.4 s in three machines.
   expect line.packed == 39
@@ -36,7 +36,7 @@ test "a jam in the filler costs every second that it lasts" {
   var line = running_line()
   jam = stop(edit line, :filler, 9)
   run(edit line, 60)
-  expect line.charged(jam) == 90 and line.idle() == 90
+  expect line.charged(jam) == 90 and line.idle == 90
 }
 
 // A conveyor holds 20 bottles, of which 6 are moving anyway, so each absorbs 14 seconds.
@@ -45,7 +45,7 @@ test "a minute's jam costs what the conveyors on the way to the filler can't abs
   var line = running_line()
   jam = stop(edit line, station, 60)
   run(edit line, 120)
-  expect line.idle() == line.charged(jam)
+  expect line.idle == line.charged(jam)
 
   // The bottles that are in the machines can be up to a second from finished.
   expect (line.charged(jam) - (600 - conveyors * 140)).abs() <= 10
@@ -56,13 +56,13 @@ test "a jam that the conveyors absorb is charged nothing" {
   var line = running_line()
   _ = stop(edit line, station, seconds)
   run(edit line, 120)
-  expect line.idle() == 0
+  expect line.idle == 0
 }
 
 test "a gap that reaches the filler after the repair is still charged to the jam" {
   var line = running_line()
   jam = stop(edit line, :rinser, 18)
-  expect line.idle() == 0
+  expect line.idle == 0
   run(edit line, 3)
   expect line.machines.all(machine => machine.jam is none) and line.culprit() == jam
 }
@@ -72,7 +72,7 @@ test "two jams that make one gap are each charged their own part of it" {
   first = stop(edit line, :rinser, 30)
   second = stop(edit line, :rinser, 8)
   run(edit line, 60)
-  expect line.charged(second) == 80 and line.charged(first) == line.idle() - 80
+  expect line.charged(second) == 80 and line.charged(first) == line.idle - 80
 }
 
 test "a jam in a machine that's blocked anyway is charged nothing" {
@@ -83,6 +83,13 @@ test "a jam in a machine that's blocked anyway is charged nothing" {
   line.mend(:packer)
   run(edit line, 60)
   expect line.charges.keys() == [packer_jam]
+}
+
+test "a jam in the rinser as the shift starts doesn't make it look slow" {
+  var line = Line()
+  jam = stop(edit line, :rinser, 20)
+  run(edit line, 30)
+  expect line.charges.keys() == [jam]
 }
 
 test "the blame moves to the nearer jam once the further one is mended" {
@@ -117,7 +124,7 @@ test "a filler that's turned down is never idle, but loses output" {
   var line = Line()
   line.set_speed(:filler, :crawl)
   run(edit line, 61)
-  expect line.idle() == 0 and line.turned_down == 300
+  expect line.idle == 0 and line.turned_down == 300
 }
 
 test "the filler can't be run past its rating" {
@@ -130,4 +137,78 @@ test "a machine has one jam at a time" {
   var line = Line()
   expect line.jam(:capper) == Cause { station: :capper, jam: 1 }
   expect line.jam(:capper) is none
+}
+
+type Seconds = Int where 0 <= it <= 60
+type Order = set_speed(Station, Speed) | jam(Station) | mend(Station) | wait(Seconds)
+
+fn follow(edit line: Line, order: Order) {
+  match order {
+    :set_speed(station, speed) => line.set_speed(station, speed)
+    :jam(station) => _ = line.jam(station)
+    :mend(station) => line.mend(station)
+    :wait(seconds) => run(edit line, seconds)
+  }
+}
+
+// These next tests judge the blame from outside, by a twin of the line that's spared the jam.
+test "a lone jam is charged exactly what the line would have made without it" (
+  station: Station,
+  seconds: Seconds,
+  head_start: u8,
+) {
+  var line = running_line()
+  for _ in 0..head_start { line.tick() }
+  var twin = copy line
+  jam = stop(edit line, station, seconds)
+  run(edit line, 30)
+  run(edit twin, seconds + 30)
+  expect line.charged(jam) == ticks_filling(twin) - ticks_filling(line)
+}
+
+fn ticks_filling(line: Line) -> Int { line.filled * 10 + line.machine(:filler).progress }
+
+test "at any speeds, a jam that the filler never feels is charged nothing" (
+  speeds: [Speed; 5],
+  station: Station,
+  seconds: Seconds,
+) {
+  var line = Line()
+  for at, other in Station.all { line.set_speed(other, speeds[at]) }
+  run(edit line, 40)
+  var twin = copy line
+  jam = line.jam(station) else panic("it wasn't jammed")
+  for tick in 0..900 {
+    if tick == seconds * 10 { line.mend(station) }
+    line.tick()
+    twin.tick()
+    if line.idle != twin.idle { return }
+    expect line.charged(jam) == 0
+  }
+}
+
+test "a machine that has always kept up with the filler is never called slow" (
+  orders: List<Order>,
+) {
+  var line = Line(), slowed = Set<Station>()
+  for order in orders {
+    if order is :set_speed(station, speed) and speed.per_minute() < 60 { slowed.add(station) }
+    follow(edit line, order)
+  }
+
+  expect line.charges.all((cause, _) => cause.is_jam() or slowed.has(cause.station))
+}
+
+test "whatever has happened, a line that's put right stops losing time" (orders: List<Order>) {
+  var line = Line()
+  for order in orders { follow(edit line, order) }
+  for station in Station.all {
+    line.mend(station)
+    line.set_speed(station, :brisk)
+  }
+
+  run(edit line, 10)
+  before = line.idle
+  run(edit line, 60)
+  expect line.idle == before
 }

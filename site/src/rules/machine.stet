@@ -38,12 +38,20 @@ pub fn Machine.new(station: Station, speed: Speed) -> Machine {
   Machine { station, speed, pace_setter: station }
 }
 
+pub fn Machine.with_finished_bottle(station: Station, speed: Speed) -> Machine {
+  Machine { ..Machine(station, speed), progress: speed.cycle, cycle: speed.cycle }
+}
+
 pub fn Machine.held(self) -> Int {
   if @progress > 0 { 1 } else { 0 }
 }
 
 // A jam stops the hand-over, so it bites once the bottle in hand is finished.
 pub fn Machine.is_broken(self) -> Bool { @jam is not none and @activity != :working }
+
+pub fn Machine.broken_by(self) -> Cause? {
+  if @is_broken() { Cause { station: @station, jam: @jam } } else { none }
+}
 
 // The bottle in hand is finished at the old speed.
 pub fn Machine.set_speed(edit self, speed: Speed) { @speed = speed }
@@ -76,7 +84,11 @@ pub fn Machine.run(edit self, shortage: Cause?, blockage: Cause?) -> Exchange {
   }
 
   if @progress > 0 and blockage is some(cause) {
-    @activity = :blocked(cause)
+    @activity = match shortage {
+      some(slow_supply) if cause.is_jam() and not slow_supply.is_jam() => :starved(slow_supply)
+      else => :blocked(cause)
+    }
+
     return Exchange {}
   }
 

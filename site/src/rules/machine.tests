@@ -47,6 +47,12 @@ test "a jam isn't blamed while its machine would be blocked anyway" {
   expect capper.is_broken() and capper.hold_up() == packer_jam
 }
 
+test "a jam downstream isn't blamed while a slow supply would starve the machine anyway" {
+  var capper = finished_capper()
+  _ = capper.run(Cause { station: :filler }, packer_jam)
+  expect capper.held() == 1 and capper.activity == :starved(Cause { station: :filler })
+}
+
 test "a machine that's held to a slower one's pace blames it until a bottle leaves on time" {
   var capper = finished_capper()
   _ = capper.run(none, slow_labeler)
