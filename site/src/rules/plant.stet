@@ -15,15 +15,16 @@ pub table Station | title: Str | repair_seconds: Int {
   packer          | "Packer"   | 15
 }
 
-// A machine takes `cycle` ticks over each bottle, and spoils more of them the faster it goes.
-pub table Speed | cycle: Int | rejects_per_thousand: Int {
-  crawl         | 20         | 0
-  slow          | 15         | 0
-  easy          | 12         | 0
-  rated         | 10         | 4
-  brisk         | 8          | 8
-  fast          | 6          | 30
-  racing        | 5          | 70
+// A machine takes `cycle` ticks over each bottle. The faster it goes, the more bottles it spoils,
+// and the more it wears in each tick of work.
+pub table Speed | cycle: Int | rejects_per_thousand: Int | wear: Int {
+  crawl         | 20         | 0                         | 1
+  slow          | 15         | 0                         | 2
+  easy          | 12         | 0                         | 3
+  rated         | 10         | 4                         | 4
+  brisk         | 8          | 8                         | 6
+  fast          | 6          | 30                        | 12
+  racing        | 5          | 70                        | 20
 }
 
 pub fn Speed.per_minute(self) -> Int { 60 * ticks_per_second / @cycle }

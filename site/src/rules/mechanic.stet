@@ -1,0 +1,52 @@
+// The only mechanic, who walks to the machine that she's sent to and mends whatever is wrong there.
+import ./line { Line }
+import ./plant { Station, ticks_per_second }
+
+// She takes one pace in each tick, and this many from one machine to the next.
+pub const paces_between_machines = 25
+
+pub type Mechanic {
+  pub readonly post: Station,
+  // How many paces she is from the rinser.
+  pub readonly position: Int,
+  // The ticks that she has put into each machine's repair, which aren't lost if she's called away.
+  work_done: [Int; 5] = [0; 5],
+}
+
+fn position_of(station: Station) -> Int { Int(station) * paces_between_machines }
+
+pub fn Mechanic.new(post: Station) -> Mechanic { Mechanic { post, position: position_of(post) } }
+
+pub fn Mechanic.send_to(edit self, station: Station) { @post = station }
+
+pub fn Mechanic.has_arrived(self) -> Bool { @position == position_of(@post) }
+
+pub fn Mechanic.is_mending(self, line: Line) -> Bool {
+  @has_arrived() and line.machine(@post).is_broken()
+}
+
+pub fn Mechanic.work_left(self, station: Station) -> Int {
+  station.repair_seconds * ticks_per_second - @work_done[Int(station)]
+}
+
+// The ticks that she'd need to get to a broken machine and mend it, if she set off now.
+pub fn Mechanic.ticks_to_mend(self, station: Station) -> Int {
+  (position_of(station) - @position).abs() + @work_left(station)
+}
+
+pub fn Mechanic.tick(edit self, edit line: Line) {
+  // She can only mend the machine that she's standing at.
+  claim every station: Station {
+    @position == position_of(station)
+      or line.machine(station).jam == (old line).machine(station).jam
+  }
+
+  if not @has_arrived() {
+    @position += if @position < position_of(@post) { 1 } else { -1 }
+  } else if @is_mending(line) {
+    @work_done[Int(@post)] += 1
+    if @work_left(@post) > 0 { return }
+    @work_done[Int(@post)] = 0
+    line.mend(@post)
+  }
+}

@@ -1,0 +1,65 @@
+// A shift on the line: the supervisor's orders, the mechanic, and the jams as they happen.
+import ./line { Line }
+import ./mechanic { Mechanic }
+import ./plant { Cause, Speed, Station }
+import ./wear { Wear }
+
+pub type Order =
+  | set_speed(Station, Speed)
+  | jam(Station)
+  | send_mechanic(Station)
+  | allow_breakdowns(Bool)
+
+pub data Stoppage { jam: Cause, began: Int }
+
+// How a stoppage has turned out. It's `closing_in` if it has been mended, but its gap is still on
+// the way to the filler.
+pub type Outcome = ongoing | closing_in | absorbed | costly
+
+pub type Shift {
+  pub readonly line: Line = Line(),
+  pub readonly mechanic: Mechanic = Mechanic(:filler),
+  pub readonly stoppages: List<Stoppage> = [],
+  pub readonly has_breakdowns: Bool = false,
+  wear: List<Wear>,
+}
+
+// The same seed and the same orders always make the same shift.
+pub fn Shift.new(seed: Int) -> Shift {
+  Shift { wear: Station.all.map(station => Wear(seed, Int(station))) }
+}
+
+pub fn Shift.follow(edit self, order: Order) {
+  match order {
+    :set_speed(station, speed) => @line.set_speed(station, speed)
+    :jam(station) => @jam(station)
+    :send_mechanic(station) => @mechanic.send_to(station)
+    :allow_breakdowns(are_allowed) => @has_breakdowns = are_allowed
+  }
+}
+
+fn Shift.jam(edit self, station: Station) {
+  jam = @line.jam(station) else return
+  @stoppages.push(Stoppage { jam, began: @line.ticks() })
+}
+
+pub fn Shift.tick(edit self) {
+  @line.tick()
+  @mechanic.tick(edit @line)
+  if @has_breakdowns { @wear_machines() }
+}
+
+fn Shift.wear_machines(edit self) {
+  for at, station in Station.all {
+    if @wear[at].gives_out(@line.machine(station)) { @jam(station) }
+  }
+}
+
+pub fn outcome(line: Line, jam: Cause) -> Outcome {
+  // A jam is only called absorbed if it has cost nothing, and never can.
+  claim (result == :absorbed) == (line.charged(jam) == 0 and not line.may_yet_charge(jam))
+
+  if line.machine(jam.station).jam == jam.jam { return :ongoing }
+  if line.charged(jam) != 0 { return :costly }
+  if line.may_yet_charge(jam) { :closing_in } else { :absorbed }
+}

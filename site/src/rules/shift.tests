@@ -1,0 +1,99 @@
+fn run(edit shift: Shift, ticks: Int) {
+  for _ in 0..ticks { shift.tick() }
+}
+
+fn running_shift() -> Shift {
+  var shift = Shift(1)
+  run(edit shift, 600)
+  shift
+}
+
+fn is_jammed(shift: Shift, station: Station) -> Bool { shift.line.machine(station).jam is not none }
+
+test "a jam stays until the mechanic has walked there and mended it" {
+  var shift = running_shift()
+  shift.follow(:jam(:packer))
+  run(edit shift, 1000)
+  expect is_jammed(shift, :packer)
+
+  // It's 7.5 s from the filler to the packer, which takes 15 s to mend.
+  expect shift.mechanic.ticks_to_mend(:packer) == 225
+  shift.follow(:send_mechanic(:packer))
+  run(edit shift, 224)
+  expect is_jammed(shift, :packer)
+  run(edit shift, 1)
+  expect not is_jammed(shift, :packer)
+}
+
+test "the mechanic mends the machine that she's standing at without being asked" {
+  var shift = running_shift()
+  shift.follow(:jam(:filler))
+  run(edit shift, 200)
+  expect shift.line.idle == 60
+}
+
+test "a repair that's left goes on from where it got to, and the next starts afresh" {
+  var shift = running_shift()
+  shift.follow(:jam(:filler))
+  run(edit shift, 40)
+  shift.follow(:send_mechanic(:rinser))
+  run(edit shift, 100)
+  expect is_jammed(shift, :filler) and shift.mechanic.work_left(:filler) == 20
+  shift.follow(:send_mechanic(:filler))
+  run(edit shift, 45)
+  expect not is_jammed(shift, :filler) and shift.mechanic.work_left(:filler) == 60
+}
+
+test "the mechanic can turn round between machines" {
+  var shift = running_shift()
+  shift.follow(:send_mechanic(:packer))
+  run(edit shift, 10)
+  shift.follow(:send_mechanic(:rinser))
+  run(edit shift, 34)
+  expect not shift.mechanic.has_arrived()
+  run(edit shift, 1)
+  expect shift.mechanic.has_arrived()
+}
+
+test "jamming a machine twice makes one stoppage" {
+  var shift = running_shift()
+  shift.follow(:jam(:capper))
+  shift.follow(:jam(:capper))
+  expect shift.stoppages == [Stoppage { jam: Cause { station: :capper, jam: 1 }, began: 600 }]
+}
+
+test "a rinser's jam isn't judged until its gap has crossed the conveyor" {
+  (delay, verdict) = each((0, Outcome.absorbed), (60, :costly))
+  var shift = running_shift()
+  shift.follow(:jam(:rinser))
+  jam = shift.stoppages[0].jam
+  run(edit shift, delay)
+  shift.follow(:send_mechanic(:rinser))
+  expect outcome(shift.line, jam) == :ongoing
+  run(edit shift, 110)
+  expect outcome(shift.line, jam) == :closing_in
+  run(edit shift, 60)
+  expect outcome(shift.line, jam) == verdict
+}
+
+fn capper_jams_in_an_hour(speed: Speed) -> Int {
+  var shift = Shift(1)
+  shift.follow(:allow_breakdowns(true))
+  shift.follow(:set_speed(:capper, speed))
+  for _ in 0..36_000 {
+    shift.tick()
+    for station in Station.all { shift.line.mend(station) }
+  }
+
+  shift.stoppages.count(stoppage => stoppage.jam.station == :capper)
+}
+
+test "machines only jam by themselves when that's allowed, and more often when they race" {
+  var shift = Shift(1)
+  run(edit shift, 6000)
+  expect shift.stoppages.is_empty()
+
+  // At 75 a minute there's a jam in 125 bottles on average, and at 120 there's one in 60.
+  expect 24 <= capper_jams_in_an_hour(:brisk) <= 34
+  expect 52 <= capper_jams_in_an_hour(:racing) <= 68
+}
