@@ -1,0 +1,5 @@
+main { display: grid; grid-template-columns: minmax(0, 1fr); gap: .85rem; max-width: 94rem; margin-inline: auto; padding: 1rem clamp(.6rem, 2vw, 1.5rem) 2rem }
+header { display: flex; flex-wrap: wrap; align-items: center; justify-content: space-between; gap: .75rem }
+h1 { margin: 0; font-size: 1.5rem }
+hgroup p { margin: 0; color: var(--muted-foreground) }
+.plant { overflow: clip; border: 1px solid var(--edge); border-radius: 14px; background: var(--panel) }

@@ -1,0 +1,19 @@
+.back-wall { fill: #0a1218 }
+.window { fill: #9fd8ff0d; stroke: #56738a; stroke-width: 4 }
+.glint { stroke: #ffffff12; stroke-width: 5 }
+.steel { fill: #3a5164; stroke: #62819a; stroke-width: 1.5 }
+.filler .steel { fill: #14695f; stroke: #36a697 }
+.filler .window { stroke: #2b8f82 }
+.name { fill: #f1f6fa; font-size: 16px; font-weight: 700; letter-spacing: .12em; text-anchor: middle; text-transform: uppercase }
+.vents { stroke: #0005; stroke-width: 3; stroke-linecap: round }
+.feet { stroke: #33485a; stroke-width: 7 }
+
+.rod { stroke: #8199ab; stroke-width: 4 }
+.head { fill: #c9d6e0 }
+.claw { fill: none; stroke: #c9d6e0; stroke-width: 3.5; stroke-linejoin: round }
+.spray { stroke: #8fdcff; stroke-width: 2; stroke-dasharray: 3 5; stroke-linecap: round }
+.soda { fill: var(--soda) }
+.stream { stroke: var(--soda); stroke-width: 2 }
+.chute { fill: none; stroke: #f3f6f8; stroke-width: 5; stroke-dasharray: 5 3 }
+.tape { fill: none; stroke: #fff6e3; stroke-width: 2 }
+.reel { fill: #16897b; stroke: #fff6e3; stroke-width: 7 }

@@ -1,0 +1,54 @@
+// The drawing of the whole line.
+import ../rules/line { Line }
+import ../rules/plant { Station }
+import ./belt { Belt }
+import ./bottle { Bottle }
+import ./cabinet { BackWall, Cabinet }
+import ./layout { bay_width, station_x }
+
+const width = bay_width * F64(Station.all.size)
+const bottles_in_a_crate = 4
+
+pub view Scene(line: Line) {
+  <svg class="scene" viewBox="0 -200 {width} 306" role="img" aria-label="The bottling line">
+    <Hall/>
+    for station in Station.all { <BackWall station={station}/> }
+    <Intake fed={line.fed}/>
+    for at, belt in line.conveyors key at { <Belt from={Station.all[at]} belt={belt}/> }
+    <Crates packed={line.packed}/>
+    for machine in line.machines key machine.station { <Cabinet machine={machine}/> }
+  </svg>
+}
+
+view Hall() {
+  for bay in 1..Station.all.size {
+    <g transform="translate({F64(bay) * bay_width})">
+      <path
+        class="hall-window"
+        d="M-42-78v-52a42 42 0 0 1 84 0v52zM-14-169v91M14-169v91M-42-132h84M-42-105h84"
+      />
+    </g>
+  }
+  <rect class="floor" y="79" width={width} height="27"/>
+  <path class="walkway" d="M0 101h{width}"/>
+}
+
+view Intake(fed: Int) {
+  <rect class="tunnel" x="-8" y="-52" width="130" height="65" rx="4"/>
+  <text class="count" x="45" y="-22">{fed.with_commas()}</text>
+  <text class="caption" x="45" y="-3">"fed in"</text>
+}
+
+view Crates(packed: Int) {
+  <g class="crates" transform="translate({station_x(:packer) + 104.0} 13)">
+    for place in 0..packed % bottles_in_a_crate {
+      <Bottle x={F64(place) * 14.0 - 21.0} stage={Station.all.size}/>
+    }
+    for top in [-20, 13, 46] {
+      <rect class="crate" x="-33" y={top} width="66" height="33" rx="3"/>
+      <path class="handle" d="M-9 {top + 10}h18"/>
+    }
+    <text class="count" y="-78">{packed.with_commas()}</text>
+    <text class="caption" y="-59">"packed"</text>
+  </g>
+}

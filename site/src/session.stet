@@ -1,0 +1,34 @@
+// The shift that's on the screen, and the clock that drives it.
+import ./rules/plant { ticks_per_second }
+import ./rules/shift { Shift }
+
+pub var shift = Shift(1)
+pub var is_playing = true
+
+// How many seconds pass on the line in each real one.
+pub var time_scale = 1
+
+// How much of the next tick has gone by, from 0 to 1, so that things can be drawn between ticks.
+pub var tick_fraction = 0.0
+
+task keep_time {
+  run while @is_playing
+
+  var last_frame = await Window.next_frame()
+  loop {
+    now = await Window.next_frame()
+
+    // A hidden tab gets no frames, and the line waits for it.
+    milliseconds = min(now - last_frame, 250.0)
+    last_frame = now
+    @tick_fraction += milliseconds * F64(@time_scale * ticks_per_second) / 1000.0
+    while @tick_fraction >= 1.0 {
+      @tick_fraction -= 1.0
+      @shift.tick()
+    }
+  }
+}
+
+pub fn play_or_pause() { @is_playing = not @is_playing }
+
+pub fn set_time_scale(scale: Int) { @time_scale = scale }
