@@ -4,9 +4,14 @@
 
 :root {
   --radius: 8px;
-  --page: #0c141b;
-  --panel: #141f29;
-  --edge: #263644;
+  --background: #0c141b;
+  --muted-foreground: #a3b4c2;
+  --secondary: #243442;
+  --accent: #2b3e4e;
+  --muted: #1b2935;
+  --card: #141f29;
+  --popover: #182530;
+  --border: #263644;
   --soda: #ff9a3c;
 
   /* A color means the same thing wherever it's used. */
@@ -20,7 +25,6 @@
 }
 
 body {
-  background: var(--page);
   font-variant-numeric: tabular-nums;
 }
 

@@ -2,4 +2,5 @@ main { display: grid; grid-template-columns: minmax(0, 1fr); gap: .85rem; max-wi
 header { display: flex; flex-wrap: wrap; align-items: center; justify-content: space-between; gap: .75rem }
 h1 { margin: 0; font-size: 1.5rem }
 hgroup p { margin: 0; color: var(--muted-foreground) }
-.plant { overflow: clip; border: 1px solid var(--edge); border-radius: 14px; background: var(--panel) }
+.plant { overflow: clip; border: 1px solid var(--border); border-radius: 14px; background: var(--card) }
+.machines { display: grid; grid-template-columns: repeat(5, 1fr); gap: 1px; background: var(--border) }

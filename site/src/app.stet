@@ -1,4 +1,6 @@
+import ./panels/machine_card { MachineCard }
 import ./panels/playback { Playback }
+import ./rules/plant { Station }
 import ./scene/scene { Scene }
 import ./session
 
@@ -12,7 +14,10 @@ view Page() {
       <Playback/>
     </header>
     <section class="plant" aria-label="The line">
-      <Scene line={session.shift.line}/>
+      <Scene shift={session.shift}/>
+      <div class="machines">
+        for station in Station.all { <MachineCard shift={session.shift} station={station}/> }
+      </div>
     </section>
   </main>
 }

@@ -6,4 +6,8 @@ pub fn clock_time(ticks: Int) -> Text {
   "{seconds / 60}:{(seconds % 60).zero_pad(2)}"
 }
 
+// This rounds up, so that a countdown doesn't show 0 before it's over.
+pub fn whole_seconds(ticks: Int) -> Text { "{ticks.ceil_div(ticks_per_second)} s" }
+
+expect whole_seconds(1) == "1 s" and whole_seconds(20) == "2 s"
 expect clock_time(9) == "0:00" and clock_time(659) == "1:05"

@@ -1,6 +1,6 @@
 // The shift that's on the screen, and the clock that drives it.
 import ./rules/plant { ticks_per_second }
-import ./rules/shift { Shift }
+import ./rules/shift { Order, Shift }
 
 pub var shift = Shift(1)
 pub var is_playing = true
@@ -28,6 +28,8 @@ task keep_time {
     }
   }
 }
+
+pub fn give(order: Order) { @shift.follow(order) }
 
 pub fn play_or_pause() { @is_playing = not @is_playing }
 

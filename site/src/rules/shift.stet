@@ -1,4 +1,5 @@
 // A shift on the line: the supervisor's orders, the mechanic, and the jams as they happen.
+import ./lamp { Lamp }
 import ./line { Line }
 import ./mechanic { Mechanic }
 import ./plant { Cause, Speed, Station }
@@ -19,6 +20,7 @@ pub type Outcome = ongoing | closing_in | absorbed | costly
 pub type Shift {
   pub readonly line: Line = Line(),
   pub readonly mechanic: Mechanic = Mechanic(:filler),
+  pub readonly lamps: List<Lamp> = Station.all.map(station => Lamp(station)),
   pub readonly stoppages: List<Stoppage> = [],
   pub readonly has_breakdowns: Bool = false,
   wear: List<Wear>,
@@ -45,6 +47,7 @@ fn Shift.jam(edit self, station: Station) {
 
 pub fn Shift.tick(edit self) {
   @line.tick()
+  for at in 0..@lamps.size { @lamps[at].watch(@line.machines[at]) }
   @mechanic.tick(edit @line)
   if @has_breakdowns { @wear_machines() }
 }

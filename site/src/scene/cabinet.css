@@ -2,11 +2,25 @@
 .window { fill: #9fd8ff0d; stroke: #56738a; stroke-width: 4 }
 .glint { stroke: #ffffff12; stroke-width: 5 }
 .steel { fill: #3a5164; stroke: #62819a; stroke-width: 1.5 }
-.filler .steel { fill: #14695f; stroke: #36a697 }
-.filler .window { stroke: #2b8f82 }
+.green .steel { fill: #14695f; stroke: #36a697 }
+.green .window { stroke: #2b8f82 }
 .name { fill: #f1f6fa; font-size: 16px; font-weight: 700; letter-spacing: .12em; text-anchor: middle; text-transform: uppercase }
 .vents { stroke: #0005; stroke-width: 3; stroke-linecap: round }
 .feet { stroke: #33485a; stroke-width: 7 }
+.rejects { fill: #dbe6ee; font-size: 14px; text-anchor: middle }
+
+.beacon { fill: var(--tone) }
+.glow { fill: var(--tone); opacity: .2 }
+.cabinet.tone-broken .window { fill: #ff6b6b30; stroke: var(--broken) }
+.smoke { fill: #9db0c0; opacity: 0; transform-box: fill-box; transform-origin: center }
+
+@media (prefers-reduced-motion: no-preference) {
+  .smoke { animation: rise 1.8s linear infinite }
+  .tone-broken .glow { animation: throb .6s alternate infinite }
+}
+
+@keyframes rise { from { opacity: .55 } to { transform: translate(12px, -42px) scale(1.9) } }
+@keyframes throb { to { opacity: .5 } }
 
 .rod { stroke: #8199ab; stroke-width: 4 }
 .head { fill: #c9d6e0 }

@@ -1,6 +1,7 @@
 // A machine, with a window on the bottle that it's working on.
 import math { pi }
 import ../rules/conveyor { bottle_width }
+import ../rules/lamp { State }
 import ../rules/machine { Machine }
 import ../rules/plant { Station }
 import ../session
@@ -12,7 +13,7 @@ pub view BackWall(station: Station) {
   <rect class="back-wall" x={station_x(station) - 54.0} y="-96" width="108" height="110"/>
 }
 
-pub view Cabinet(machine: Machine) {
+pub view Cabinet(machine: Machine, state: State) {
   live is_working = machine.activity == :working
   live ticks_in =
     F64(machine.progress) - (if @is_working { 1.0 - session.tick_fraction } else { 0.0 })
@@ -21,7 +22,11 @@ pub view Cabinet(machine: Machine) {
   live steps_to_go = max(F64(bottle_width) - @ticks_in, 0.0)
   live work = max(@ticks_in - F64(bottle_width), 0.0) / F64(max(machine.cycle - bottle_width, 1))
 
-  <g class="cabinet {machine.station.name}" transform="translate({station_x(machine.station)})">
+  <g
+    class="cabinet tone-{state.name}"
+    class.green={machine.station == :filler}
+    transform="translate({station_x(machine.station)})"
+  >
     if machine.held() > 0 {
       is_done = @work > if machine.station == :filler { 0.9 } else { 0.5 }
       <Bottle
@@ -32,11 +37,21 @@ pub view Cabinet(machine: Machine) {
     <Tool station={machine.station} work={@work}/>
     <rect class="window" x="-54" y="-96" width="108" height="110"/>
     <path class="glint" d="M-44-58l24-28m-24 42l36-42"/>
+    <circle class="glow" cy="-141" r="23"/>
+    <path class="beacon" d="M-11-134v-9a11 11 0 0 1 22 0v9z"/>
     <rect class="steel" x="-62" y="-134" width="124" height="40" rx="8"/>
     <text class="name" y="-108">{machine.station.title}</text>
     <rect class="steel" x="-62" y="13" width="124" height="60" rx="5"/>
-    <path class="vents" d="M-48 31h28m-28 8h28m-28 8h28m-28 8h28"/>
+    <path class="vents" d="M-30 26h60m-60 7h60m-60 7h60"/>
     <path class="feet" d="M-52 76h16m72 0h16"/>
+    if machine.rejected > 0 {
+      <text class="rejects" y="62">"{machine.rejected} rejected"</text>
+    }
+    if state == :broken {
+      for puff in 0..3 {
+        <circle class="smoke" cx="38" cy="-138" r="9" style.animation-delay="{puff * -600}ms"/>
+      }
+    }
   </g>
 }
 

@@ -4,6 +4,6 @@
 .walkway { stroke: #f5d54730; stroke-width: 2; stroke-dasharray: 22 14 }
 .tunnel { fill: #2a3c4b; stroke: #4a6377; stroke-width: 1.5 }
 .crate { fill: #a8743f; stroke: #5e3d1c; stroke-width: 2 }
-.handle { stroke: #5e3d1c; stroke-width: 5; stroke-linecap: round }
+.slats { stroke: #5e3d1c; stroke-width: 1.5 }
 .count { fill: #fff; font-size: 21px; font-weight: 700; text-anchor: middle }
 .caption { fill: #b3c3d0; font-size: 14px; text-anchor: middle }

@@ -1,6 +1,6 @@
 // The drawing of the whole line.
-import ../rules/line { Line }
 import ../rules/plant { Station }
+import ../rules/shift { Shift }
 import ./belt { Belt }
 import ./bottle { Bottle }
 import ./cabinet { BackWall, Cabinet }
@@ -9,14 +9,16 @@ import ./layout { bay_width, station_x }
 const width = bay_width * F64(Station.all.size)
 const bottles_in_a_crate = 4
 
-pub view Scene(line: Line) {
+pub view Scene(shift: Shift) {
   <svg class="scene" viewBox="0 -200 {width} 306" role="img" aria-label="The bottling line">
     <Hall/>
     for station in Station.all { <BackWall station={station}/> }
-    <Intake fed={line.fed}/>
-    for at, belt in line.conveyors key at { <Belt from={Station.all[at]} belt={belt}/> }
-    <Crates packed={line.packed}/>
-    for machine in line.machines key machine.station { <Cabinet machine={machine}/> }
+    <Intake fed={shift.line.fed}/>
+    for at, belt in shift.line.conveyors key at { <Belt from={Station.all[at]} belt={belt}/> }
+    <Crates packed={shift.line.packed}/>
+    for at, machine in shift.line.machines key at {
+      <Cabinet machine={machine} state={shift.lamps[at].state}/>
+    }
   </svg>
 }
 
@@ -46,7 +48,7 @@ view Crates(packed: Int) {
     }
     for top in [-20, 13, 46] {
       <rect class="crate" x="-33" y={top} width="66" height="33" rx="3"/>
-      <path class="handle" d="M-9 {top + 10}h18"/>
+      <path class="slats" d="M-25 {top}v33m50 0v-33m0 11h-50m0 11h50"/>
     }
     <text class="count" y="-78">{packed.with_commas()}</text>
     <text class="caption" y="-59">"packed"</text>

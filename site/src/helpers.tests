@@ -1,0 +1,33 @@
+import test_tabs { BrowserTab, css, open_tab, wait }
+
+// Opens the page, paused, on a line where nothing has gone wrong.
+pub fn open_clean_line() -> BrowserTab {
+  tab = open_tab("/")
+  tab.set_frame_rate(4)
+  tab.click("Pause")
+  tab.click("4×")
+  play(tab, 30)
+  tab
+}
+
+// At 4× and four frames a second, each frame is exactly one second of the shift.
+pub fn play(tab: BrowserTab, seconds: Int) {
+  end = clock(tab) + seconds
+  tab.click("Play")
+  wait(250ms * seconds)
+  while clock(tab) < end { wait(50ms) }
+  tab.click("Pause")
+  expect clock(tab) == end
+}
+
+fn clock(tab: BrowserTab) -> Int {
+  parts = text(tab, ".clock").split(':').list().filter_map(part => part.to_int())
+  parts[0] * 60 + parts[1]
+}
+
+// The text of the one element that matches.
+pub fn text(tab: BrowserTab, selector: Str) -> Text {
+  found = tab.texts(css(selector))
+  expect found.size == 1
+  found[0]
+}

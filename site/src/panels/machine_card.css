@@ -1,0 +1,13 @@
+.machine { display: grid; align-content: space-between; gap: .3rem; min-width: 0; padding: .65rem .9rem .85rem; border-top: 3px solid var(--tone); background: var(--card) }
+h2 { display: flex; align-items: center; justify-content: space-between; margin: 0; font-size: 1rem }
+.state { padding: .1rem .6rem; border-radius: 1rem; background: color-mix(in srgb, var(--tone) 16%, transparent); color: var(--tone); font-size: .85rem }
+.tone-broken .state { background: var(--tone); color: #240606 }
+.reason { margin: 0; color: var(--muted-foreground); font-size: .85rem }
+.speed { display: flex; align-items: center; gap: .5rem }
+.speed input { flex: 1; min-width: 0 }
+.rate { width: 3.6rem; color: var(--muted-foreground); text-align: end }
+.rate b { color: var(--foreground) }
+.orders { display: flex; flex-wrap: wrap; gap: .4rem }
+.orders button { flex: 1 0 auto; padding-inline: .55rem }
+.orders .send { flex: 9 0 8.3rem }
+.send:disabled { opacity: 1; background: none; color: var(--soda); box-shadow: inset 0 0 0 1px var(--border) }

@@ -1,0 +1,76 @@
+// A machine's state in words, and the supervisor's controls for it.
+import icons { Icon }
+import ../figures { whole_seconds }
+import ../rules/plant { Speed, Station }
+import ../rules/shift { Shift }
+import ../session
+
+pub view MachineCard(shift: Shift, station: Station) {
+  live state = shift.lamps[Int(station)].state
+  live is_jammed = shift.line.machine(station).jam is not none
+  live is_her_post = shift.mechanic.post == station
+
+  <article class="machine {station.name} tone-{@state.name}" aria-label={station.title}>
+    <h2><span>{station.title}</span><strong class="state">{@state.title}</strong></h2>
+    <p class="reason">{reason(shift, station)}</p>
+    <SpeedSlider station={station} speed={shift.line.machine(station).speed}/>
+    <div class="orders">
+      <button
+        aria-label="Jam the {station.name}"
+        disabled={@is_jammed}
+        on.click={session.give(:jam(station))}
+      >
+        <Icon name={icons.zap}/>
+        "Jam"
+      </button>
+      <button
+        class="send"
+        class.primary={@is_jammed and not @is_her_post}
+        aria-label="Send mechanic to the {station.name}"
+        disabled={@is_her_post}
+        on.click={session.give(:send_mechanic(station))}
+      >
+        <Icon name={icons.wrench}/>
+        if @is_her_post { {errand(shift)} } else { "Send mechanic" }
+      </button>
+    </div>
+  </article>
+}
+
+view SpeedSlider(station: Station, speed: Speed) {
+  <div class="speed">
+    <input
+      type="range"
+      aria-label="{station.title} speed"
+      aria-valuetext="{speed.per_minute()} bottles a minute"
+      min="0"
+      max={Int(station.top_speed())}
+      value={Int(speed)}
+      on.input={session.give(:set_speed(station, Speed.all[value]))}
+    />
+    <span class="rate"><b>"{speed.per_minute()}"</b>"/min"</span>
+  </div>
+}
+
+fn reason(shift: Shift, station: Station) -> Text {
+  lamp = shift.lamps[Int(station)]
+  if lamp.state == :broken { return "Jammed" }
+  if shift.line.machine(station).jam is not none { return "About to jam" }
+  cause = lamp.cause else {
+    is_slow = shift.line.machine(station).speed.cycle > Speed.rated.cycle
+    return if is_slow { "Slower than the filler could go" } else { "Keeping up" }
+  }
+
+  if cause.is_jam() {
+    "By the {cause.station.name}'s jam"
+  } else {
+    "Waiting on the {cause.station.name}"
+  }
+}
+
+fn errand(shift: Shift) -> Text {
+  mechanic = shift.mechanic
+  if not mechanic.has_arrived() { return "On her way" }
+  if not mechanic.is_mending(shift.line) { return "Standing by" }
+  "Mending, {whole_seconds(mechanic.work_left(mechanic.post))}"
+}

@@ -1,0 +1,33 @@
+import test_tabs { css }
+import ../helpers { open_clean_line, play, text }
+
+with test_tabs
+
+test "a jam shows on every machine that it holds up, until the mechanic mends it" {
+  tab = open_clean_line()
+  tab.click("Jam the capper")
+  expect tab.is_disabled("Jam the capper") and text(tab, ".capper .reason") == "About to jam"
+  play(tab, 20)
+  expect tab.texts(css(".state")) == ["Blocked", "Blocked", "Broken", "Starved", "Starved"]
+  expect tab.count(css(".reason", text: "By the capper's jam")) == 4
+  expect tab.count(css(".cabinet.tone-broken", text: "Capper")) == 1
+
+  tab.click("Send mechanic to the capper")
+  expect text(tab, ".capper .send") == "On her way"
+    and text(tab, ".filler .send") == "Send mechanic"
+  play(tab, 5)
+  expect text(tab, ".capper .send") == "Mending, 6 s"
+  play(tab, 25)
+  expect text(tab, ".capper .send") == "Standing by"
+  expect tab.count(css(".state", text: "Running")) == 5 and not tab.is_disabled("Jam the capper")
+}
+
+test "a slider sets its own machine's speed" {
+  tab = open_clean_line()
+  tab.type("Labeler speed", "0")
+  expect tab.texts(css(".rate")) == ["75/min", "60/min", "75/min", "30/min", "75/min"]
+  play(tab, 70)
+  expect tab.texts(css(".state")) == ["Blocked", "Blocked", "Blocked", "Running", "Starved"]
+  expect text(tab, ".filler .reason") == "Waiting on the labeler"
+  expect text(tab, ".labeler .reason") == "Slower than the filler could go"
+}
