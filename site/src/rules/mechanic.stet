@@ -21,6 +21,9 @@ pub fn Mechanic.send_to(edit self, station: Station) { @post = station }
 
 pub fn Mechanic.has_arrived(self) -> Bool { @position == position_of(@post) }
 
+// This is 1 while she walks toward the packer, -1 toward the rinser, and 0 once she has arrived.
+pub fn Mechanic.heading(self) -> Int { (position_of(@post) - @position).clamp(-1, 1) }
+
 pub fn Mechanic.is_mending(self, line: Line) -> Bool {
   @has_arrived() and line.machine(@post).is_broken()
 }
@@ -42,7 +45,7 @@ pub fn Mechanic.tick(edit self, edit line: Line) {
   }
 
   if not @has_arrived() {
-    @position += if @position < position_of(@post) { 1 } else { -1 }
+    @position += @heading()
   } else if @is_mending(line) {
     @work_done[Int(@post)] += 1
     if @work_left(@post) > 0 { return }

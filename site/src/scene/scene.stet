@@ -4,6 +4,7 @@ import ../rules/shift { Shift }
 import ./belt { Belt }
 import ./bottle { Bottle }
 import ./cabinet { BackWall, Cabinet }
+import ./figure { Figure }
 import ./layout { bay_width, station_x }
 
 const width = bay_width * F64(Station.all.size)
@@ -19,6 +20,7 @@ pub view Scene(shift: Shift) {
     for at, machine in shift.line.machines key at {
       <Cabinet machine={machine} state={shift.lamps[at].state}/>
     }
+    <Figure mechanic={shift.mechanic} is_mending={shift.mechanic.is_mending(shift.line)}/>
   </svg>
 }
 
