@@ -1,5 +1,6 @@
 import ./panels/machine_card { MachineCard }
 import ./panels/playback { Playback }
+import ./panels/verdict { Verdict }
 import ./rules/plant { Station }
 import ./scene/scene { Scene }
 import ./session
@@ -14,6 +15,7 @@ view Page() {
       <Playback/>
     </header>
     <section class="plant" aria-label="The line">
+      <Verdict shift={session.shift}/>
       <Scene shift={session.shift}/>
       <div class="machines">
         for station in Station.all { <MachineCard shift={session.shift} station={station}/> }

@@ -6,8 +6,14 @@ pub fn clock_time(ticks: Int) -> Text {
   "{seconds / 60}:{(seconds % 60).zero_pad(2)}"
 }
 
+// Ticks and tenths of a bottle are written in full, so that the figures on the page add up exactly.
+pub fn decimal(tenths: Int) -> Text { "{(tenths / 10).with_commas()}.{tenths % 10}" }
+
+pub fn seconds(ticks: Int) -> Text { "{decimal(ticks)} s" }
+
 // This rounds up, so that a countdown doesn't show 0 before it's over.
 pub fn whole_seconds(ticks: Int) -> Text { "{ticks.ceil_div(ticks_per_second)} s" }
 
+expect seconds(3) == "0.3 s" and seconds(12_340) == "1,234.0 s"
 expect whole_seconds(1) == "1 s" and whole_seconds(20) == "2 s"
 expect clock_time(9) == "0:00" and clock_time(659) == "1:05"

@@ -39,6 +39,21 @@ pub fn Conveyor.shortage(self) -> Cause? {
   if @has_bottle_ready() { none } else { @marks[0] }
 }
 
+// The stretches of belt that jams have left empty, each from one position to another.
+pub fn Conveyor.gaps(self) -> List<(Int, Int)> {
+  var gaps = List<(Int, Int)>()
+  for position in 0..length {
+    if not @marks[length - 1 - position].is_jam() { continue }
+    if gaps.last() is some((_, end)) and end == position {
+      gaps[gaps.size - 1].1 += 1
+    } else {
+      gaps.push((position, position + 1))
+    }
+  }
+
+  gaps
+}
+
 pub fn Conveyor.load(edit self) {
   proved require not @is_full()
 

@@ -58,6 +58,11 @@ fn Shift.wear_machines(edit self) {
   }
 }
 
+// What the filler is idle for, or keeps waiting for between its bottles.
+pub fn Shift.blamed(self) -> Cause? {
+  if @line.culprit() is some(cause) { cause } else { @lamps[Int(Station.filler)].cause }
+}
+
 pub fn outcome(line: Line, jam: Cause) -> Outcome {
   // A jam is only called absorbed if it has cost nothing, and never can.
   claim (result == :absorbed) == (line.charged(jam) == 0 and not line.may_yet_charge(jam))

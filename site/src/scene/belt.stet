@@ -13,6 +13,12 @@ pub view Belt(from: Station, belt: Conveyor) {
   >
     <path class="legs" d="M92 12v66m-7 0h14M202 12v66m-7 0h14"/>
     <rect class="track" width={bay_width} height="13"/>
+    for at, (start, end) in belt.gaps() key at {
+      <path
+        class="gap"
+        d="M{(F64(start) * step_width).to_fixed(1)} 7H{(F64(end) * step_width).to_fixed(1)}"
+      />
+    }
     <path class="rollers" d="M0 7h{bay_width}"/>
     for place, bottle in belt.bottles key place {
       lag = if bottle.has_moved { 1.0 - session.tick_fraction } else { 0.0 }

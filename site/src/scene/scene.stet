@@ -2,6 +2,7 @@
 import ../rules/plant { Station }
 import ../rules/shift { Shift }
 import ./belt { Belt }
+import ./blame_arrow { BlameArrow }
 import ./bottle { Bottle }
 import ./cabinet { BackWall, Cabinet }
 import ./figure { Figure }
@@ -11,7 +12,7 @@ const width = bay_width * F64(Station.all.size)
 const bottles_in_a_crate = 4
 
 pub view Scene(shift: Shift) {
-  <svg class="scene" viewBox="0 -200 {width} 306" role="img" aria-label="The bottling line">
+  <svg class="scene" viewBox="0 -220 {width} 326" role="img" aria-label="The bottling line">
     <Hall/>
     for station in Station.all { <BackWall station={station}/> }
     <Intake fed={shift.line.fed}/>
@@ -21,6 +22,9 @@ pub view Scene(shift: Shift) {
       <Cabinet machine={machine} state={shift.lamps[at].state}/>
     }
     <Figure mechanic={shift.mechanic} is_mending={shift.mechanic.is_mending(shift.line)}/>
+    if shift.blamed() is some(cause) {
+      <BlameArrow cause={cause} charged={shift.line.charged(cause)}/>
+    }
   </svg>
 }
 

@@ -1,0 +1,75 @@
+// What's happening to the filler now, and who is to blame, in words.
+import ../rules/line { Line }
+import ../rules/losses { source_of }
+import ../rules/plant { Cause, Station }
+import ../rules/shift { Shift }
+
+pub view Verdict(shift: Shift) {
+  live blamed = shift.blamed()
+  live words = if @blamed is some(cause) {
+    accusation(shift.line, cause)
+  } else {
+    all_clear(shift.line)
+  }
+
+  live tone = if @blamed is some(cause) { source_of(cause).kind.name } else { "running" }
+
+  <p class="verdict tone-{@tone}" role="status">
+    <strong>{@words.0}</strong>
+    " "
+    <span>{@words.1}</span>
+  </p>
+}
+
+fn accusation(line: Line, cause: Cause) -> (Text, Text) {
+  name = cause.station.name
+  state = if cause.station == :rinser { "starved" } else { "blocked" }
+  headline = if cause.station == :filler {
+    "The filler is jammed."
+  } else if cause.is_jam() {
+    "The filler is {state} by the {name}'s jam."
+  } else {
+    "The filler keeps being {state} by the slow {name}."
+  }
+
+  (headline, evidence(line, cause))
+}
+
+fn evidence(line: Line, cause: Cause) -> Text {
+  if cause.station != :filler and line.machine(:filler).is_broken() {
+    return "It's broken too, but it would be standing idle anyway."
+  }
+
+  match cause.station {
+    :rinser if cause.is_jam() and line.machine(:rinser).jam is none =>
+      "The rinser has been mended, but the gap that it left is still arriving."
+    :rinser => "The queue of rinsed bottles has run out."
+    :filler => "No conveyor can absorb that, so every second counts."
+    :capper => "The conveyor between them has filled up."
+    :labeler => "The capper is only passing the queue along."
+    :packer => "The capper and the labeler are only passing the queue along."
+  }
+}
+
+fn all_clear(line: Line) -> (Text, Text) {
+  absorbed = Station.all.filter(station => is_being_absorbed(line, station))
+  speed = line.machine(:filler).speed
+  headline = if speed == :rated {
+    "The filler is running flat out."
+  } else {
+    "The filler is turned down to {speed.per_minute()} a minute."
+  }
+
+  detail = match absorbed {
+    [] => "No idle time is being charged."
+    [station] => "So far, the conveyors are absorbing the {station.name}'s jam."
+    else => "So far, the conveyors are absorbing {absorbed.size} jams."
+  }
+
+  (headline, detail)
+}
+
+fn is_being_absorbed(line: Line, station: Station) -> Bool {
+  if station == :rinser and line.conveyors[0].marks.any(mark => mark.is_jam()) { return true }
+  station != :filler and line.machine(station).is_broken()
+}
