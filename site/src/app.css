@@ -4,3 +4,4 @@ h1 { margin: 0; font-size: 1.5rem }
 hgroup p { margin: 0; color: var(--muted-foreground) }
 .plant { overflow: clip; border: 1px solid var(--border); border-radius: 14px; background: var(--card) }
 .machines { display: grid; grid-template-columns: repeat(5, 1fr); gap: 1px; background: var(--border) }
+.reports { display: grid; grid-template-columns: 3fr 2fr; gap: .85rem }

@@ -1,4 +1,7 @@
+import ./panels/balances { Balances }
+import ./panels/loss_chart { LossChart, loss_summary }
 import ./panels/machine_card { MachineCard }
+import ./panels/panel { Panel }
 import ./panels/playback { Playback }
 import ./panels/verdict { Verdict }
 import ./rules/plant { Station }
@@ -21,5 +24,13 @@ view Page() {
         for station in Station.all { <MachineCard shift={session.shift} station={station}/> }
       </div>
     </section>
+    <div class="reports">
+      <Panel title="Lost output, by cause" note={loss_summary(session.shift.line)}>
+        <LossChart line={session.shift.line}/>
+      </Panel>
+      <Panel title="It all adds up" note="Every bottle, and every idle second">
+        <Balances line={session.shift.line}/>
+      </Panel>
+    </div>
   </main>
 }

@@ -14,6 +14,12 @@ pub fn seconds(ticks: Int) -> Text { "{decimal(ticks)} s" }
 // This rounds up, so that a countdown doesn't show 0 before it's over.
 pub fn whole_seconds(ticks: Int) -> Text { "{ticks.ceil_div(ticks_per_second)} s" }
 
+// To the nearest whole number.
+pub fn percent(part: Int, whole: Int) -> Int {
+  if whole == 0 { 0 } else { (part * 200 + whole) / (whole * 2) }
+}
+
+expect percent(2, 3) == 67 and percent(1, 3) == 33 and percent(0, 0) == 0
 expect seconds(3) == "0.3 s" and seconds(12_340) == "1,234.0 s"
 expect whole_seconds(1) == "1 s" and whole_seconds(20) == "2 s"
 expect clock_time(9) == "0:00" and clock_time(659) == "1:05"

@@ -13,6 +13,15 @@ pub fn source_of(cause: Cause) -> Source {
 // What the filler could have made flat out, leaving aside the bottle that's in it.
 pub fn potential(line: Line) -> Int { line.ticks() - line.machine(:filler).progress }
 
+pub fn total(line: Line) -> Int { ranked(line).sum(loss => loss.tenths) }
+
+// The filler's idle ticks that have been charged to one kind of cause.
+pub fn idle_for(line: Line, kind: Kind) -> Int {
+  line.charges.keys()
+    .filter(cause => source_of(cause).kind == kind)
+    .sum(cause => line.charged(cause))
+}
+
 pub fn ranked(line: Line) -> List<Loss> {
   // The losses make up the whole difference between what the filler could have made, and the good
   // bottles that are packed or on their way.
