@@ -1,4 +1,5 @@
 // The shift that's on the screen, and the clock that drives it.
+import ./rules/line { Line }
 import ./rules/plant { ticks_per_second }
 import ./rules/shift { Order, Shift }
 
@@ -10,6 +11,10 @@ pub var time_scale = 1
 
 // How much of the next tick has gone by, from 0 to 1, so that things can be drawn between ticks.
 pub var tick_fraction = 0.0
+
+// The line as it stood at the last order or whole second. Forecasts start from here, since they're
+// too much work to make afresh in every tick.
+pub var recent_line = Line()
 
 task keep_time {
   run while @is_playing
@@ -24,12 +29,20 @@ task keep_time {
     @tick_fraction += milliseconds * F64(@time_scale * ticks_per_second) / 1000.0
     while @tick_fraction >= 1.0 {
       @tick_fraction -= 1.0
-      @shift.tick()
+      tick()
     }
   }
 }
 
-pub fn give(order: Order) { @shift.follow(order) }
+fn tick() {
+  @shift.tick()
+  if @shift.line.ticks() % ticks_per_second == 0 { @recent_line = @shift.line }
+}
+
+pub fn give(order: Order) {
+  @shift.follow(order)
+  @recent_line = @shift.line
+}
 
 pub fn play_or_pause() { @is_playing = not @is_playing }
 

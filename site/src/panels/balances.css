@@ -1,4 +1,4 @@
-.sum { display: grid; grid-template-columns: 1.2fr auto 1fr auto 1.4fr auto 1fr; gap: .25rem; margin: 0; padding-block: .5rem; color: var(--muted-foreground); text-align: center }
+.sum { display: grid; grid-template-columns: 1.2fr .8rem 1fr .8rem 1.4fr .8rem 1fr; gap: .25rem; margin: 0; padding-block: .5rem; color: var(--muted-foreground); text-align: center }
 .sum + .sum { border-top: 1px solid var(--border) }
 .term { font-size: .8rem }
 .term b { display: block; color: var(--foreground); white-space: nowrap }

@@ -3,6 +3,7 @@ h2 { display: flex; align-items: center; justify-content: space-between; margin:
 .state { padding: .1rem .6rem; border-radius: 1rem; background: color-mix(in srgb, var(--tone) 16%, transparent); color: var(--tone); font-size: .85rem }
 .tone-broken .state { background: var(--tone); color: #240606 }
 .reason { margin: 0; color: var(--muted-foreground); font-size: .85rem }
+.late { color: var(--broken); font-weight: 650 }
 .speed { display: flex; align-items: center; gap: .5rem }
 .speed input { flex: 1; min-width: 0 }
 .rate { width: 3.6rem; color: var(--muted-foreground); text-align: end }

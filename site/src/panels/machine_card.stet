@@ -1,6 +1,7 @@
 // A machine's state in words, and the supervisor's controls for it.
 import icons { Icon }
 import ../figures { whole_seconds }
+import ../rules/forecast { ticks_of_grace }
 import ../rules/plant { Speed, Station }
 import ../rules/shift { Shift }
 import ../session
@@ -12,7 +13,13 @@ pub view MachineCard(shift: Shift, station: Station) {
 
   <article class="machine {station.name} tone-{@state.name}" aria-label={station.title}>
     <h2><span>{station.title}</span><strong class="state">{@state.title}</strong></h2>
-    <p class="reason">{reason(shift, station)}</p>
+    <p class="reason">
+      if @is_jammed {
+        <Countdown shift={shift} station={station}/>
+      } else {
+        {reason(shift, station)}
+      }
+    </p>
     <SpeedSlider station={station} speed={shift.line.machine(station).speed}/>
     <div class="orders">
       <button
@@ -37,6 +44,21 @@ pub view MachineCard(shift: Shift, station: Station) {
   </article>
 }
 
+// The race between the conveyors and the mechanic.
+view Countdown(shift: Shift, station: Station) {
+  live grace = ticks_of_grace(session.recent_line, station)
+  live repair = shift.mechanic.ticks_to_mend(station)
+
+  <span class.late={@grace is some(ticks) and ticks < @repair}>
+    match @grace {
+      some(0) => "No slack left"
+      some(ticks) => "{whole_seconds(ticks)} of slack"
+      none => "Minutes of slack"
+    }
+  </span>
+  " · fix takes {whole_seconds(@repair)}"
+}
+
 view SpeedSlider(station: Station, speed: Speed) {
   <div class="speed">
     <input
@@ -54,8 +76,7 @@ view SpeedSlider(station: Station, speed: Speed) {
 
 fn reason(shift: Shift, station: Station) -> Text {
   lamp = shift.lamps[Int(station)]
-  if lamp.state == :broken { return "Jammed" }
-  if shift.line.machine(station).jam is not none { return "About to jam" }
+  if lamp.state == :broken { return "Just mended" }
   cause = lamp.cause else {
     is_slow = shift.line.machine(station).speed.cycle > Speed.rated.cycle
     return if is_slow { "Slower than the filler could go" } else { "Keeping up" }

@@ -6,7 +6,8 @@ with test_tabs
 test "a jam shows on every machine that it holds up, until the mechanic mends it" {
   tab = open_clean_line()
   tab.click("Jam the capper")
-  expect tab.is_disabled("Jam the capper") and text(tab, ".capper .reason") == "About to jam"
+  expect tab.is_disabled("Jam the capper")
+  expect text(tab, ".capper .reason") == "14 s of slack · fix takes 11 s"
   play(tab, 20)
   expect tab.texts(css(".state")) == ["Blocked", "Blocked", "Broken", "Starved", "Starved"]
   expect tab.count(css(".reason", text: "By the capper's jam")) == 4
@@ -30,4 +31,16 @@ test "a slider sets its own machine's speed" {
   expect tab.texts(css(".state")) == ["Blocked", "Blocked", "Blocked", "Running", "Starved"]
   expect text(tab, ".filler .reason") == "Waiting on the labeler"
   expect text(tab, ".labeler .reason") == "Slower than the filler could go"
+}
+
+test "the countdown turns red just when the mechanic can no longer be in time" {
+  (delay, warnings, lost) = each((3, 0, "0.0"), (4, 1, "0.5"))
+  tab = open_clean_line()
+  tab.click("Jam the rinser")
+  play(tab, delay)
+  expect text(tab, ".rinser .reason") == "{14 - delay} s of slack · fix takes 11 s"
+  expect tab.count(css(".late")) == warnings
+  tab.click("Send mechanic to the rinser")
+  play(tab, 25)
+  expect text(tab, ".sum.idle").starts_with("{lost} s filler idle")
 }
