@@ -3,6 +3,7 @@ import ./panels/loss_chart { LossChart, loss_summary }
 import ./panels/machine_card { MachineCard }
 import ./panels/panel { Panel }
 import ./panels/playback { Playback }
+import ./panels/stoppage_log { StoppageLog, stoppage_summary }
 import ./panels/verdict { Verdict }
 import ./rules/plant { Station }
 import ./scene/scene { Scene }
@@ -30,6 +31,9 @@ view Page() {
       </Panel>
       <Panel title="It all adds up" note="Every bottle, and every idle second">
         <Balances line={session.shift.line}/>
+      </Panel>
+      <Panel title="Stoppages" note={stoppage_summary(session.shift)}>
+        <StoppageLog shift={session.shift}/>
       </Panel>
     </div>
   </main>

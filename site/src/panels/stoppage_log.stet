@@ -1,0 +1,78 @@
+// Every jam of the shift, with how long it lasted and what that cost.
+import fields
+import extra/data_table
+import ../figures { clock_time, decimal, seconds }
+import ../rules/plant { Station }
+import ../rules/shift { Outcome, Shift, outcome }
+
+pub data Entry {
+  number: Int,
+  station: Station,
+  began: Int,
+  lasted: Int,
+  cost: Int,
+  outcome: Outcome,
+}
+
+pub Entry is fields.Fields
+
+pub view StoppageLog(shift: Shift) {
+  live columns = [
+    data_table.column("station", "Machine"),
+    data_table.column("began", "At", numeric: true),
+    data_table.column("lasted", "Lasted", numeric: true),
+    data_table.column("cost", "Lost", numeric: true),
+  ]
+  live rows = entries(shift)
+  live table = data_table.table(
+    @rows,
+    entry => "{entry.number}",
+    @columns,
+    default_sort: "-began",
+    is_paged: false,
+  )
+
+  <data_table.Table
+    table={@table}
+    label="Stoppages"
+    class="stoppages"
+    cards={false}
+    empty="Nothing has jammed yet."
+  >
+    view cell(entry, field) {
+      match field {
+        "station" => "{entry.station.title}"
+        "began" => "{clock_time(entry.began)}"
+        "lasted" => "{seconds(entry.lasted)}"
+        else => <span class="cost {entry.outcome.name}">{cost_text(entry)}</span>
+      }
+    }
+  </data_table.Table>
+}
+
+pub fn stoppage_summary(shift: Shift) -> Text {
+  absorbed = entries(shift).count(entry => entry.outcome == :absorbed)
+  "{absorbed} of {shift.stoppages.size} absorbed by the conveyors"
+}
+
+fn entries(shift: Shift) -> List<Entry> {
+  List.filled_by(shift.stoppages.size, number => {
+    jam = shift.stoppages[number].jam
+    Entry {
+      number,
+      station: jam.station,
+      began: shift.stoppages[number].began,
+      lasted: shift.line.downtime(jam),
+      cost: shift.line.charged(jam),
+      outcome: outcome(shift.line, jam),
+    }
+  })
+}
+
+fn cost_text(entry: Entry) -> Text {
+  match entry.outcome {
+    :ongoing | :closing_in => "{decimal(entry.cost)} so far"
+    :absorbed => "Absorbed"
+    :costly => "{decimal(entry.cost)} bottles"
+  }
+}

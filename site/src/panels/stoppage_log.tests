@@ -1,0 +1,22 @@
+import test_tabs { css }
+import ../helpers { open_clean_line, play, text }
+
+test "the log shows that a long jam can cost nothing, and a short one a lot" with test_tabs {
+  tab = open_clean_line()
+  expect tab.is_visible("Nothing has jammed yet.")
+  tab.click("Jam the filler")
+  play(tab, 2)
+  expect text(tab, ".cost") == "2.0 so far"
+  play(tab, 8)
+  tab.click("Jam the rinser")
+  tab.click("Send mechanic to the rinser")
+
+  // The rinser is mended after 10.5 s, but isn't cleared until its gap has crossed the conveyor.
+  play(tab, 12)
+  expect tab.texts(css(".cost")) == ["0.0 so far", "6.0 bottles"]
+  expect tab.is_visible("0 of 2 absorbed by the conveyors")
+  play(tab, 6)
+  expect tab.texts(css(".stoppages td"))
+    == ["Rinser", "0:40", "10.5 s", "Absorbed", "Filler", "0:30", "6.0 s", "6.0 bottles"]
+  expect tab.is_visible("1 of 2 absorbed by the conveyors")
+}
