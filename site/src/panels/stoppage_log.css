@@ -1,4 +1,3 @@
-.stoppages { max-height: 14.5rem }
 .cost { white-space: nowrap }
 .absorbed { color: var(--running) }
 .costly { color: var(--jams); font-weight: 650 }

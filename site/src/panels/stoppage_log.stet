@@ -5,6 +5,8 @@ import ../figures { clock_time, decimal, seconds }
 import ../rules/plant { Station }
 import ../rules/shift { Outcome, Shift, outcome }
 
+const rows_on_a_page = 5
+
 pub data Entry {
   number: Int,
   station: Station,
@@ -17,6 +19,8 @@ pub data Entry {
 pub Entry is fields.Fields
 
 pub view StoppageLog(shift: Shift) {
+  var query = data_table.Query { page_size: rows_on_a_page }
+
   live columns = [
     data_table.column("station", "Machine"),
     data_table.column("began", "At", numeric: true),
@@ -28,8 +32,9 @@ pub view StoppageLog(shift: Shift) {
     @rows,
     entry => "{entry.number}",
     @columns,
+    @query,
     default_sort: "-began",
-    is_paged: false,
+    on.query: @query = value,
   )
 
   <data_table.Table
@@ -48,6 +53,7 @@ pub view StoppageLog(shift: Shift) {
       }
     }
   </data_table.Table>
+  if @rows.size > rows_on_a_page { <data_table.Footer table={@table}/> }
 }
 
 pub fn stoppage_summary(shift: Shift) -> Text {

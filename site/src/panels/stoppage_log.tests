@@ -20,3 +20,15 @@ test "the log shows that a long jam can cost nothing, and a short one a lot" wit
     == ["Rinser", "0:40", "10.5 s", "Absorbed", "Filler", "0:30", "6.0 s", "6.0 bottles"]
   expect tab.is_visible("1 of 2 absorbed by the conveyors")
 }
+
+test "a long log is in pages, with the latest jams first" with test_tabs {
+  tab = open_clean_line()
+  for _ in 0..6 {
+    tab.click("Jam the filler")
+    play(tab, 7)
+  }
+
+  expect tab.texts(css(".stoppages td:nth-child(2)")) == ["1:05", "0:58", "0:51", "0:44", "0:37"]
+  tab.click("Next page")
+  expect tab.texts(css(".stoppages td:nth-child(2)")) == ["0:30"]
+}
