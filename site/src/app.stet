@@ -4,6 +4,7 @@ import ./panels/machine_card { MachineCard }
 import ./panels/panel { Panel }
 import ./panels/playback { Playback }
 import ./panels/stoppage_log { StoppageLog, stoppage_summary }
+import ./panels/timeline { Timeline }
 import ./panels/verdict { Verdict }
 import ./rules/plant { Station }
 import ./scene/scene { Scene }
@@ -31,6 +32,9 @@ view Page() {
       </Panel>
       <Panel title="It all adds up" note="Every bottle, and every idle second">
         <Balances line={session.shift.line}/>
+      </Panel>
+      <Panel title="How trouble spreads" note="Up to the last five minutes">
+        <Timeline shift={session.shift}/>
       </Panel>
       <Panel title="Stoppages" note={stoppage_summary(session.shift)}>
         <StoppageLog shift={session.shift}/>

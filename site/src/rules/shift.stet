@@ -1,5 +1,6 @@
 // A shift on the line: the supervisor's orders, the mechanic, and the jams as they happen.
-import ./lamp { Lamp }
+import ./history { History }
+import ./lamp { Lamp, State }
 import ./line { Line }
 import ./mechanic { Mechanic }
 import ./plant { Cause, Speed, Station }
@@ -23,6 +24,9 @@ pub type Shift {
   pub readonly lamps: List<Lamp> = Station.all.map(station => Lamp(station)),
   pub readonly stoppages: List<Stoppage> = [],
   pub readonly has_breakdowns: Bool = false,
+  pub readonly past_states: List<History<State>> =
+    List.filled(Station.all.size, history.empty<State>()),
+  pub readonly past_culprits: History<Station> = history.empty<Station>(),
   wear: List<Wear>,
 }
 
@@ -47,9 +51,19 @@ fn Shift.jam(edit self, station: Station) {
 
 pub fn Shift.tick(edit self) {
   @line.tick()
-  for at in 0..@lamps.size { @lamps[at].watch(@line.machines[at]) }
+  @watch_line()
   @mechanic.tick(edit @line)
   if @has_breakdowns { @wear_machines() }
+}
+
+fn Shift.watch_line(edit self) {
+  last_tick = @line.ticks() - 1
+  for at in 0..@lamps.size {
+    @lamps[at].watch(@line.machines[at])
+    @past_states[at].record(last_tick, @lamps[at].state)
+  }
+
+  if @line.culprit() is some(cause) { @past_culprits.record(last_tick, cause.station) }
 }
 
 fn Shift.wear_machines(edit self) {
