@@ -3,6 +3,7 @@ import ./panels/loss_chart { LossChart, loss_summary }
 import ./panels/machine_card { MachineCard }
 import ./panels/panel { Panel }
 import ./panels/playback { Playback }
+import ./panels/scenarios { Scenarios }
 import ./panels/stoppage_log { StoppageLog, stoppage_summary }
 import ./panels/timeline { Timeline }
 import ./panels/verdict { Verdict }
@@ -19,9 +20,17 @@ view Page() {
       </hgroup>
       <Playback/>
     </header>
+    <Scenarios/>
     <section class="plant" aria-label="The line">
       <Verdict shift={session.shift}/>
-      <Scene shift={session.shift}/>
+      <div class="stage">
+        <Scene shift={session.shift}/>
+        if not session.is_playing {
+          <button class="primary resume" on.click={session.play_or_pause()}>
+            "Paused. Press to play."
+          </button>
+        }
+      </div>
       <div class="machines">
         for station in Station.all { <MachineCard shift={session.shift} station={station}/> }
       </div>

@@ -4,9 +4,9 @@ import test_tabs { BrowserTab, css, open_tab, wait }
 pub fn open_clean_line() -> BrowserTab {
   tab = open_tab("/")
   tab.set_frame_rate(4)
+  tab.click("Clean line")
   tab.click("Pause")
   tab.click("4×")
-  play(tab, 30)
   tab
 }
 

@@ -1,9 +1,10 @@
 // The shift that's on the screen, and the clock that drives it.
-import ./rules/line { Line }
 import ./rules/plant { ticks_per_second }
-import ./rules/shift { Order, Shift }
+import ./rules/scenario { Scenario }
+import ./rules/shift { Order }
 
-pub var shift = Shift(1)
+pub var scenario = Scenario.bad_morning
+pub var shift = @scenario.open()
 pub var is_playing = true
 
 // How many seconds pass on the line in each real one.
@@ -14,7 +15,7 @@ pub var tick_fraction = 0.0
 
 // The line as it stood at the last order or whole second. Forecasts start from here, since they're
 // too much work to make afresh in every tick.
-pub var recent_line = Line()
+pub var recent_line = @shift.line
 
 task keep_time {
   run while @is_playing
@@ -38,6 +39,17 @@ fn tick() {
   @shift.tick()
   if @shift.line.ticks() % ticks_per_second == 0 { @recent_line = @shift.line }
 }
+
+pub fn start(chosen: Scenario) {
+  @scenario = chosen
+  @shift = chosen.open()
+  @recent_line = @shift.line
+  @is_playing = not chosen.opens_paused
+  @time_scale = 1
+  @tick_fraction = 0.0
+}
+
+pub fn start_over() { start(@scenario) }
 
 pub fn give(order: Order) {
   @shift.follow(order)

@@ -1,5 +1,5 @@
-.timeline { display: grid; grid-template-columns: max-content minmax(0, 1fr); gap: .3rem .8rem; padding: .3rem .6rem 0 0; line-height: 1.3 }
-svg { width: 100%; height: 1.75rem; background: linear-gradient(var(--muted) 69%, transparent 0) }
+.timeline { display: grid; grid-template-columns: max-content minmax(0, 1fr); align-items: center; gap: .45rem .8rem; padding: .3rem .6rem 0 0; line-height: 1.3 }
+svg { width: 100%; height: 1.6rem; border-radius: 4px; background: var(--muted) }
 .span { --fill: var(--tone) }
 .span.tone-running { --fill: color-mix(in srgb, var(--tone) 42%, var(--card)) }
 .charged { --fill: #fff }

@@ -1,4 +1,4 @@
-// Each machine's states over time, underlined wherever the filler's idle time was charged to it.
+// Each machine's states over time, struck through wherever it was charged for the idle filler.
 import ../figures { clock_time }
 import ../rules/history { ticks_kept }
 import ../rules/lamp { State }
@@ -27,12 +27,12 @@ pub view Timeline(shift: Shift) {
             class="span tone-{span.value.name}"
             x={span.from}
             width={span.to - span.from}
-            height="18"
+            height="26"
           />
         }
         for span in shift.past_culprits.spans key span.from {
           if span.value == station {
-            <rect class="charged" x={span.from} y="20" width={span.to - span.from} height="5"/>
+            <rect class="charged" x={span.from} y="10" width={span.to - span.from} height="6"/>
           }
         }
       </svg>

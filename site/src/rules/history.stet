@@ -11,9 +11,7 @@ pub type History<T> { pub readonly spans: List<Span<T>> }
 pub fn empty<T>() -> History<T> { History { spans: [] } }
 
 // Ticks have to be recorded in order, but may be skipped.
-pub fn History.record<T: Equal + Copy>(edit self, tick: Int, value: T) {
-  from value
-
+pub fn History.record<T: Equal + Copy + Owned>(edit self, tick: Int, value: T) {
   last = @spans.size - 1
   if last >= 0 and @spans[last].to == tick and @spans[last].value == value {
     @spans[last].to += 1

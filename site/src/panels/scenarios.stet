@@ -1,0 +1,35 @@
+// The choice of scenario, and what to try in it.
+import icons { Icon }
+import widgets/tabs
+import ../rules/scenario { Scenario, brief }
+import ../session
+
+pub view Scenarios() {
+  <div class="scenarios">
+    <tabs.Tabs
+      id="scenario"
+      class="choices"
+      aria-label="Scenarios"
+      items={Scenario.all}
+      selected={session.scenario}
+      on.select={session.start(value)}
+    >
+      view label(choice) { {choice.title} }
+    </tabs.Tabs>
+    <div class="row">
+      <label>
+        <input
+          type="checkbox"
+          role="switch"
+          checked={session.shift.has_breakdowns}
+          on.change={session.give(:allow_breakdowns(checked))}
+        />
+        "Random jams"
+      </label>
+      <button class="ghost" on.click={session.start_over()}>
+        <Icon name={icons.rotate_ccw}/>"Start over"
+      </button>
+    </div>
+    <tabs.Panel id="scenario" class="brief">{brief(session.scenario)}</tabs.Panel>
+  </div>
+}
