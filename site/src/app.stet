@@ -3,6 +3,7 @@ import ./panels/loss_chart { LossChart, loss_summary }
 import ./panels/machine_card { MachineCard }
 import ./panels/panel { Panel }
 import ./panels/playback { Playback }
+import ./panels/report { Report }
 import ./panels/scenarios { Scenarios }
 import ./panels/stoppage_log { StoppageLog, stoppage_summary }
 import ./panels/timeline { Timeline }
@@ -25,15 +26,19 @@ view Page() {
       <Verdict shift={session.shift}/>
       <div class="stage">
         <Scene shift={session.shift}/>
-        if not session.is_playing {
+        if session.is_over {
+          <button class="primary resume" on.click={session.show_report(true)}>
+            "See the shift report"
+          </button>
+        } else if not session.is_playing {
           <button class="primary resume" on.click={session.play_or_pause()}>
             "Paused. Press to play."
           </button>
         }
       </div>
-      <div class="machines">
+      <fieldset class="machines" aria-label="Machines" disabled={session.is_over}>
         for station in Station.all { <MachineCard shift={session.shift} station={station}/> }
-      </div>
+      </fieldset>
     </section>
     <div class="reports">
       <Panel title="Lost output, by cause" note={loss_summary(session.shift.line)}>
@@ -49,5 +54,6 @@ view Page() {
         <StoppageLog shift={session.shift}/>
       </Panel>
     </div>
+    if session.shows_report { <Report shift={session.shift}/> }
   </main>
 }

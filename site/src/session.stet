@@ -1,4 +1,7 @@
 // The shift that's on the screen, and the clock that drives it.
+import ./best_score
+import ./rules/challenge
+import ./rules/losses
 import ./rules/plant { ticks_per_second }
 import ./rules/scenario { Scenario }
 import ./rules/shift { Order }
@@ -6,6 +9,8 @@ import ./rules/shift { Order }
 pub var scenario = Scenario.bad_morning
 pub var shift = @scenario.open()
 pub var is_playing = true
+pub var shows_report = false
+pub live is_over = @scenario == :challenge and @shift.line.ticks() >= challenge.length
 
 // How many seconds pass on the line in each real one.
 pub var time_scale = 1
@@ -38,13 +43,24 @@ task keep_time {
 fn tick() {
   @shift.tick()
   if @shift.line.ticks() % ticks_per_second == 0 { @recent_line = @shift.line }
+  if @is_over { finish() }
 }
+
+fn finish() {
+  @is_playing = false
+  @tick_fraction = 0.0
+  @shows_report = true
+  best_score.record(losses.total(@shift.line))
+}
+
+pub fn show_report(is_shown: Bool) { @shows_report = is_shown }
 
 pub fn start(chosen: Scenario) {
   @scenario = chosen
   @shift = chosen.open()
   @recent_line = @shift.line
   @is_playing = not chosen.opens_paused
+  @shows_report = false
   @time_scale = 1
   @tick_fraction = 0.0
 }
@@ -52,10 +68,11 @@ pub fn start(chosen: Scenario) {
 pub fn start_over() { start(@scenario) }
 
 pub fn give(order: Order) {
+  if @is_over { return }
   @shift.follow(order)
   @recent_line = @shift.line
 }
 
-pub fn play_or_pause() { @is_playing = not @is_playing }
+pub fn play_or_pause() { @is_playing = not @is_playing and not @is_over }
 
 pub fn set_time_scale(scale: Int) { @time_scale = scale }

@@ -8,7 +8,12 @@ pub view Playback() {
     <span class="clock" role="timer" aria-label="Time into the shift">
       {clock_time(session.shift.line.ticks())}
     </span>
-    <button class="play" class.primary={not session.is_playing} on.click={session.play_or_pause()}>
+    <button
+      class="play"
+      disabled={session.is_over}
+      class.primary={not session.is_playing}
+      on.click={session.play_or_pause()}
+    >
       if session.is_playing {
         <Icon name={icons.pause}/>
         "Pause"

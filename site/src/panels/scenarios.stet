@@ -1,6 +1,9 @@
 // The choice of scenario, and what to try in it.
 import icons { Icon }
 import widgets/tabs
+import ../best_score
+import ../figures { decimal }
+import ../rules/challenge
 import ../rules/scenario { Scenario, brief }
 import ../session
 
@@ -21,6 +24,7 @@ pub view Scenarios() {
         <input
           type="checkbox"
           role="switch"
+          disabled={session.scenario == :challenge}
           checked={session.shift.has_breakdowns}
           on.change={session.give(:allow_breakdowns(checked))}
         />
@@ -30,6 +34,15 @@ pub view Scenarios() {
         <Icon name={icons.rotate_ccw}/>"Start over"
       </button>
     </div>
-    <tabs.Panel id="scenario" class="brief">{brief(session.scenario)}</tabs.Panel>
+    <tabs.Panel id="scenario" class="brief">
+      {brief(session.scenario)}
+      if session.scenario == :challenge {
+        " "
+        <strong class="target">
+          "Par is {decimal(challenge.par)} bottles lost."
+          if best_score.tenths_lost is some(best) { " Your best is {decimal(best)}." }
+        </strong>
+      }
+    </tabs.Panel>
   </div>
 }

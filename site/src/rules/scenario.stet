@@ -2,12 +2,13 @@
 import ./plant { ticks_per_second }
 import ./shift { Order, Shift }
 
-pub table Scenario | title: Str         | opens_at_second: Int | opens_paused: Bool {
-  bad_morning      | "A bad morning"    | 135                  | false
-  late_gap         | "The late gap"     | 40                   | false
-  slow_machine     | "Nothing's broken" | 130                  | false
-  two_jams         | "Two jams at once" | 34                   | true
-  clean_line       | "Clean line"       | 30                   | false
+pub table Scenario | title: Str          | opens_at_second: Int | opens_paused: Bool {
+  bad_morning      | "A bad morning"     | 135                  | false
+  late_gap         | "The late gap"      | 40                   | false
+  slow_machine     | "Nothing's broken"  | 130                  | false
+  two_jams         | "Two jams at once"  | 34                   | true
+  clean_line       | "Clean line"        | 30                   | false
+  challenge        | "Five-minute shift" | 0                    | true
 }
 
 pub table brief(scenario: Scenario) -> Str {
@@ -16,6 +17,7 @@ pub table brief(scenario: Scenario) -> Str {
   :slow_machine => "No machine has jammed, yet the filler keeps waiting. Find the one speed that's worth changing."
   :two_jams     => "There's one mechanic. Send her to these jams in the right order, and neither costs a bottle."
   :clean_line   => "Nothing has gone wrong yet. Jam a machine or change its speed, and see what reaches the filler."
+  :challenge    => "Machines jam by themselves, and sooner if you run them fast. Lose as little as you can."
 }
 
 // The orders that were given before a scenario opens, each with its second of the shift.
@@ -34,14 +36,16 @@ fn backstory(scenario: Scenario) -> List<(Int, Order)> {
     :late_gap => [(30, :jam(:rinser)), (38, :send_mechanic(:rinser))]
     :slow_machine => [(0, :set_speed(:labeler, :slow))]
     :two_jams => [(0, :send_mechanic(:labeler)), (28, :jam(:packer)), (33, :jam(:capper))]
-    :clean_line => []
+    :clean_line | :challenge => []
   }
 }
 
-const seed = 1
+// Every shift has the same luck, so that scores can be compared.
+const seed = 4
 
 pub fn Scenario.open(self) -> Shift {
   var shift = Shift(seed)
+  shift.follow(:allow_breakdowns(self == :challenge))
   orders = backstory(self)
   for second in 0..@opens_at_second {
     for (due, order) in orders {

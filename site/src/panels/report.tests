@@ -1,0 +1,48 @@
+import test_tabs { BrowserTab, css, open_tab, wait }
+import ../helpers { text }
+
+expect headline(par - 25) == "You beat par by 2.5 bottles"
+expect headline(par + 30) == "You lost 3.0 bottles more than par"
+expect headline(par) == "You matched par"
+
+fn open_challenge() -> BrowserTab {
+  tab = open_tab("/")
+  tab.set_frame_rate(4)
+  tab.click("Five-minute shift")
+  tab
+}
+
+fn play_to_the_end(tab: BrowserTab) {
+  tab.click("16×")
+  tab.click("Play")
+  wait(25s)
+}
+
+test "the shift stops at five minutes, and takes no more orders" with test_tabs {
+  tab = open_challenge()
+  expect tab.is_checked("Random jams") and tab.is_disabled("Random jams")
+  play_to_the_end(tab)
+  tab.click("Look at the line")
+  expect text(tab, ".clock") == "5:00"
+  expect tab.is_disabled("Play") and tab.is_disabled("Send mechanic to the packer")
+  tab.click("See the shift report")
+  tab.click("Try again")
+  expect text(tab, ".clock") == "0:00" and tab.count(css(".report")) == 0
+  expect not tab.is_disabled("Send mechanic to the packer")
+}
+
+test "the best score is kept after a reload, and a worse shift doesn't replace it" with test_tabs {
+  tab = open_challenge()
+  play_to_the_end(tab)
+  [lost, _, best] = tab.texts(css(".report dd")) else panic("the report has three figures")
+  expect best == lost and lost != "300.0"
+
+  // A filler that's jammed from the start, with the mechanic elsewhere, loses everything.
+  tab.reload()
+  tab.click("Five-minute shift")
+  expect text(tab, ".target") == "Par is {decimal(par)} bottles lost. Your best is {best}."
+  tab.click("Send mechanic to the packer")
+  tab.click("Jam the filler")
+  play_to_the_end(tab)
+  expect tab.texts(css(".report dd")) == ["300.0", decimal(par), best]
+}
