@@ -1,4 +1,7 @@
+import widgets/shortcuts
+import ./keys
 import ./panels/balances { Balances }
+import ./panels/help { Help }
 import ./panels/loss_chart { LossChart, loss_summary }
 import ./panels/machine_card { MachineCard }
 import ./panels/panel { Panel }
@@ -13,11 +16,19 @@ import ./scene/scene { Scene }
 import ./session
 
 view Page() {
-  <main class="dark">
+  var listener = shortcuts.Listener()
+
+  <main
+    class="dark"
+    on.keydown={if @listener.press(event, keys.commands) is some(shortcut) { keys.run(shortcut) }}
+  >
     <header>
       <hgroup>
         <h1>"Bottling Line Losses"</h1>
-        <p>"The filler can fill a bottle every second. Who's to blame when it doesn't?"</p>
+        <p>
+          "The filler can fill a bottle every second. Who's to blame when it doesn't? "
+          <button class="link" on.click={session.show_help(true)}>"How it works"</button>
+        </p>
       </hgroup>
       <Playback/>
     </header>
@@ -55,5 +66,6 @@ view Page() {
       </Panel>
     </div>
     if session.shows_report { <Report shift={session.shift}/> }
+    if session.shows_help { <Help on.close={session.show_help(false)}/> }
   </main>
 }

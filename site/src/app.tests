@@ -1,4 +1,5 @@
-import test_tabs { css, open_tab, wait }
+import test_tabs { browser_only, css, open_tab, wait }
+import ./helpers { open_clean_line, text }
 
 with test_tabs
 
@@ -27,4 +28,33 @@ test "each conveyor is drawn with the bottles that are on it" {
   expect tab.count(css(".after-rinser .bottle")) == 20
   expect tab.count(css(".after-rinser .glass.full")) == 0
   expect tab.count(css(".after-filler .glass.full")) == 10
+}
+
+test "the number keys send the mechanic, and P plays" {
+  tab = open_clean_line()
+  for at, station in Station.all {
+    tab.press("{at + 1}")
+    expect tab.is_disabled("Send mechanic to the {station.name}")
+  }
+
+  tab.press("p")
+  expect tab.is_visible("Pause")
+}
+
+test "the line waits while the help is open" {
+  tab = open_tab("/")
+  tab.click("How it works")
+  wait(5s)
+  tab.press("escape")
+  expect text(tab, ".clock") == "2:15"
+  wait(1.1s)
+  expect text(tab, ".clock") == "2:16"
+}
+
+test "the keys still work after pressing a button that disables itself" {
+  browser_only()
+  tab = open_clean_line()
+  tab.click("Jam the capper")
+  tab.press("3")
+  expect text(tab, ".capper .send") == "On her way"
 }

@@ -9,6 +9,7 @@ import ./rules/shift { Order }
 pub var scenario = Scenario.bad_morning
 pub var shift = @scenario.open()
 pub var is_playing = true
+pub var shows_help = false
 pub var shows_report = false
 pub live is_over = @scenario == :challenge and @shift.line.ticks() >= challenge.length
 
@@ -23,7 +24,7 @@ pub var tick_fraction = 0.0
 pub var recent_line = @shift.line
 
 task keep_time {
-  run while @is_playing
+  run while @is_playing and not @shows_help
 
   var last_frame = await Window.next_frame()
   loop {
@@ -52,6 +53,8 @@ fn finish() {
   @shows_report = true
   best_score.record(losses.total(@shift.line))
 }
+
+pub fn show_help(is_shown: Bool) { @shows_help = is_shown }
 
 pub fn show_report(is_shown: Bool) { @shows_report = is_shown }
 
