@@ -7,3 +7,11 @@ hgroup p { margin: 0; color: var(--muted-foreground) }
 .reports { display: grid; grid-template-columns: 3fr 2fr; gap: .85rem }
 .stage { position: relative }
 .resume { position: absolute; bottom: .35rem; left: 50%; translate: -50%; box-shadow: 0 2px 16px #000a }
+
+@media (width < 62rem) {
+  .reports { grid-template-columns: minmax(0, 1fr) }
+}
+
+@media (width < 46rem) {
+  .machines { grid-template-columns: 1fr }
+}

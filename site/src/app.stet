@@ -38,11 +38,11 @@ view Page() {
       <div class="stage">
         <Scene shift={session.shift}/>
         if session.is_over {
-          <button class="primary resume" on.click={session.show_report(true)}>
+          <button class="primary small resume" on.click={session.show_report(true)}>
             "See the shift report"
           </button>
         } else if not session.is_playing {
-          <button class="primary resume" on.click={session.play_or_pause()}>
+          <button class="primary small resume" on.click={session.play_or_pause()}>
             "Paused. Press to play."
           </button>
         }

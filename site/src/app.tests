@@ -1,4 +1,4 @@
-import test_tabs { browser_only, css, open_tab, wait }
+import test_tabs { css, open_tab, wait }
 import ./helpers { open_clean_line, text }
 
 with test_tabs
@@ -51,10 +51,20 @@ test "the line waits while the help is open" {
   expect text(tab, ".clock") == "2:16"
 }
 
-test "the keys still work after pressing a button that disables itself" {
-  browser_only()
+test "the keys still work after a slider, or a button that disables itself" {
   tab = open_clean_line()
   tab.click("Jam the capper")
   tab.press("3")
   expect text(tab, ".capper .send") == "On her way"
+  tab.press_in("Packer speed", "5")
+  expect text(tab, ".packer .send") == "On her way"
+}
+
+test "the page fits a phone, a tablet and a laptop" {
+  tab = open_tab("/")
+  for width in [360, 768, 1280] {
+    tab.resize(width, 800)
+    expect not tab.overflows_horizontally(css("html"))
+    expect not tab.overflows_horizontally(css(".machine.packer"))
+  }
 }

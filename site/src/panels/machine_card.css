@@ -1,4 +1,4 @@
-.machine { display: grid; align-content: space-between; gap: .3rem; min-width: 0; padding: .65rem .9rem .85rem; border-top: 3px solid var(--tone); background: var(--card) }
+.machine { display: grid; grid-template-columns: minmax(0, 1fr); align-content: space-between; gap: .3rem; min-width: 0; padding: .65rem .9rem .85rem; border-top: 3px solid var(--tone); background: var(--card) }
 h2 { display: flex; align-items: center; justify-content: space-between; margin: 0; font-size: 1rem }
 .state { padding: .1rem .6rem; border-radius: 1rem; background: color-mix(in srgb, var(--tone) 16%, transparent); color: var(--tone); font-size: .85rem }
 .tone-broken .state { background: var(--tone); color: #240606 }
@@ -10,5 +10,19 @@ h2 { display: flex; align-items: center; justify-content: space-between; margin:
 .rate b { color: var(--foreground) }
 .orders { display: flex; flex-wrap: wrap; gap: .4rem }
 .orders button { flex: 1 0 auto; padding-inline: .55rem }
-.orders .send { flex: 9 0 8.3rem }
-.send:disabled { opacity: 1; background: none; color: var(--soda); box-shadow: inset 0 0 0 1px var(--border) }
+.orders .send { flex: 9 1 8.3rem }
+.send.posted { opacity: 1; background: none; color: var(--soda); box-shadow: inset 0 0 0 1px var(--border) }
+
+/* A countdown takes two lines in a narrow card, and the buttons mustn't move when one appears. */
+@media (46rem <= width < 76rem) {
+  .reason { min-height: 2lh }
+  .machine, .orders button { padding-inline: .3rem }
+}
+
+@media (width < 46rem) {
+  .machine { grid-template-columns: 8.6rem minmax(0, 1fr); align-items: center; gap: .4rem .5rem; padding: .55rem .5rem; border-top: 0; border-left: 3px solid var(--tone) }
+  .reason { text-align: end; white-space: nowrap; font-size: .8rem }
+  .orders { flex-wrap: nowrap }
+  .orders .send { flex-basis: 0 }
+  .orders :global(svg) { display: none }
+}

@@ -32,6 +32,7 @@ pub view MachineCard(shift: Shift, station: Station) {
       </button>
       <button
         class="send"
+        class.posted={@is_her_post}
         class.primary={@is_jammed and not @is_her_post}
         aria-label="Send mechanic to the {station.name}"
         disabled={@is_her_post}

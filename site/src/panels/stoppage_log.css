@@ -1,3 +1,4 @@
 .cost { white-space: nowrap }
 .absorbed { color: var(--running) }
 .costly { color: var(--jams); font-weight: 650 }
+.stoppages, .stoppages :global(:is(table, thead, tr, th, td)) { background: var(--card) }

@@ -1,4 +1,12 @@
-.scene { display: block; width: 100%; background: linear-gradient(#111c26, #1b2c3a) }
+svg { display: block; width: 100%; max-width: none; background: linear-gradient(#111c26, #1b2c3a) }
+.scene { overflow: clip }
+.second-row { display: none }
+
+@media (width < 36rem) {
+  .whole { width: calc(100% / .55) }
+  .second-row { display: block }
+}
+
 .hall-window { fill: #1d3245; stroke: #14212d; stroke-width: 3 }
 .floor { fill: #22323f }
 .walkway { stroke: #f5d54730; stroke-width: 2; stroke-dasharray: 22 14 }

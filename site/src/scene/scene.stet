@@ -9,10 +9,23 @@ import ./figure { Figure }
 import ./layout { bay_width, station_x }
 
 const width = bay_width * F64(Station.all.size)
+const fold = width * 0.55
 const bottles_in_a_crate = 4
 
 pub view Scene(shift: Shift) {
-  <svg class="scene" viewBox="0 -220 {width} 326" role="img" aria-label="The bottling line">
+  <div class="scene">
+    <svg class="whole" viewBox="0 -220 {width} 326" role="img" aria-label="The bottling line">
+      <Plant shift={shift}/>
+    </svg>
+    // On a phone, the line is cut after the capper, and goes on in a second row.
+    <svg class="second-row" viewBox="{fold} -220 {fold} 326" aria-hidden="true">
+      <use href="#plant"/>
+    </svg>
+  </div>
+}
+
+view Plant(shift: Shift) {
+  <g id="plant">
     <Hall/>
     for station in Station.all { <BackWall station={station}/> }
     <Intake fed={shift.line.fed}/>
@@ -25,7 +38,7 @@ pub view Scene(shift: Shift) {
     if shift.blamed() is some(cause) {
       <BlameArrow cause={cause} charged={shift.line.charged(cause)}/>
     }
-  </svg>
+  </g>
 }
 
 view Hall() {
@@ -37,8 +50,8 @@ view Hall() {
       />
     </g>
   }
-  <rect class="floor" y="79" width={width} height="27"/>
-  <path class="walkway" d="M0 101h{width}"/>
+  <rect class="floor" y="79" width={fold * 2.0} height="27"/>
+  <path class="walkway" d="M0 101h{fold * 2.0}"/>
 }
 
 view Intake(fed: Int) {
