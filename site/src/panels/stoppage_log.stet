@@ -63,14 +63,15 @@ pub fn stoppage_summary(shift: Shift) -> Text {
 
 fn entries(shift: Shift) -> List<Entry> {
   List.filled_by(shift.stoppages.size, number => {
-    jam = shift.stoppages[number].jam
+    stoppage = shift.stoppages[number]
+    jam = stoppage.jam
     Entry {
       number,
       station: jam.station,
-      began: shift.stoppages[number].began,
+      began: stoppage.began,
       lasted: shift.line.downtime(jam),
       cost: shift.line.charged(jam),
-      outcome: outcome(shift.line, jam),
+      outcome: outcome(shift.line, stoppage),
     }
   })
 }
@@ -79,6 +80,7 @@ fn cost_text(entry: Entry) -> Text {
   match entry.outcome {
     :ongoing | :closing_in => "{decimal(entry.cost)} so far"
     :absorbed => "Absorbed"
+    :hidden => "Idle anyway"
     :costly => "{decimal(entry.cost)} bottles"
   }
 }

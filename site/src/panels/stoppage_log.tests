@@ -32,3 +32,17 @@ test "a long log is in pages, with the latest jams first" with test_tabs {
   tab.click("Next page")
   expect tab.texts(css(".stoppages td:nth-child(2)")) == ["0:30"]
 }
+
+test "a jam in a filler that's blocked anyway costs nothing, but isn't called absorbed"
+    with test_tabs {
+  tab = open_clean_line()
+  tab.click("Jam the capper")
+  play(tab, 20)
+  tab.click("Jam the filler")
+  play(tab, 2)
+  expect text(tab, ".filler .state") == "Broken"
+  expect text(tab, ".verdict span") == "It's broken too, but it would be standing idle anyway."
+  play(tab, 8)
+  expect tab.texts(css(".cost")) == ["Idle anyway", "16.0 so far"]
+  expect tab.is_visible("0 of 2 absorbed by the conveyors")
+}

@@ -13,7 +13,7 @@ fn first_come_first_served() -> Int {
   var shift = Scenario.challenge.open()
   for _ in 0..length {
     shift.tick()
-    oldest = shift.stoppages.first_where(stoppage => outcome(shift.line, stoppage.jam) == :ongoing)
+    oldest = shift.stoppages.first_where(stoppage => outcome(shift.line, stoppage) == :ongoing)
     if oldest?.jam.station is some(station) { shift.follow(:send_mechanic(station)) }
   }
 

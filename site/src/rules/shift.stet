@@ -12,11 +12,16 @@ pub type Order =
   | send_mechanic(Station)
   | allow_breakdowns(Bool)
 
-pub data Stoppage { jam: Cause, began: Int }
+pub data Stoppage {
+  jam: Cause,
+  began: Int,
+  // Whether the filler did any work while this had its machine broken.
+  has_filler_run: Bool = false,
+}
 
 // How a stoppage has turned out. It's `closing_in` if it has been mended, but its gap is still on
-// the way to the filler.
-pub type Outcome = ongoing | closing_in | absorbed | costly
+// the way to the filler. It's `hidden` if it cost nothing because the filler was idle anyway.
+pub type Outcome = ongoing | closing_in | absorbed | hidden | costly
 
 pub type Shift {
   pub readonly line: Line = Line(),
@@ -63,7 +68,19 @@ fn Shift.watch_line(edit self) {
     @past_states[at].record(last_tick, @lamps[at].state)
   }
 
-  if @line.culprit() is some(cause) { @past_culprits.record(last_tick, cause.station) }
+  match @line.culprit() {
+    some(cause) => @past_culprits.record(last_tick, cause.station)
+    none => @note_filler_running()
+  }
+}
+
+fn Shift.note_filler_running(edit self) {
+  for at in 0..@line.machines.size {
+    jam = @line.machines[at].broken_by() else continue
+    entry =
+      @stoppages.find_last_where(stoppage => stoppage.jam == jam) else panic("every jam is logged")
+    @stoppages[entry].has_filler_run = true
+  }
 }
 
 fn Shift.wear_machines(edit self) {
@@ -77,11 +94,14 @@ pub fn Shift.blamed(self) -> Cause? {
   if @line.culprit() is some(cause) { cause } else { @lamps[Int(Station.filler)].cause }
 }
 
-pub fn outcome(line: Line, jam: Cause) -> Outcome {
-  // A jam is only called absorbed if it has cost nothing, and never can.
-  claim (result == :absorbed) == (line.charged(jam) == 0 and not line.may_yet_charge(jam))
+pub fn outcome(line: Line, stoppage: Stoppage) -> Outcome {
+  // A jam is only cleared if it has cost nothing, and never can.
+  claim (result is :absorbed | :hidden)
+    == (line.charged(stoppage.jam) == 0 and not line.may_yet_charge(stoppage.jam))
 
+  jam = stoppage.jam
   if line.machine(jam.station).jam == jam.jam { return :ongoing }
   if line.charged(jam) != 0 { return :costly }
-  if line.may_yet_charge(jam) { :closing_in } else { :absorbed }
+  if line.may_yet_charge(jam) { return :closing_in }
+  if stoppage.has_filler_run { :absorbed } else { :hidden }
 }

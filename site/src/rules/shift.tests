@@ -66,14 +66,13 @@ test "a rinser's jam isn't judged until its gap has crossed the conveyor" {
   (delay, verdict) = each((0, Outcome.absorbed), (60, :costly))
   var shift = running_shift()
   shift.follow(:jam(:rinser))
-  jam = shift.stoppages[0].jam
   run(edit shift, delay)
   shift.follow(:send_mechanic(:rinser))
-  expect outcome(shift.line, jam) == :ongoing
+  expect outcome(shift.line, shift.stoppages[0]) == :ongoing
   run(edit shift, 110)
-  expect outcome(shift.line, jam) == :closing_in
+  expect outcome(shift.line, shift.stoppages[0]) == :closing_in
   run(edit shift, 60)
-  expect outcome(shift.line, jam) == verdict
+  expect outcome(shift.line, shift.stoppages[0]) == verdict
 }
 
 fn capper_jams_in_an_hour(speed: Speed) -> Int {
