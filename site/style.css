@@ -4,15 +4,17 @@
 
 :root {
   --radius: 8px;
-  --background: #0c141b;
-  --muted-foreground: #a3b4c2;
-  --secondary: #243442;
-  --accent: #2b3e4e;
-  --muted: #1b2935;
-  --card: #141f29;
-  --popover: #182530;
-  --border: #263644;
   --soda: #ff9a3c;
+
+  /* The page is always dark, except on paper. */
+  --background: light-dark(#fff, #0c141b);
+  --muted-foreground: light-dark(#4d5d6b, #a3b4c2);
+  --secondary: light-dark(#eef2f5, #243442);
+  --accent: light-dark(#e3e9ee, #2b3e4e);
+  --muted: light-dark(#f4f6f8, #1b2935);
+  --card: light-dark(#fff, #141f29);
+  --popover: light-dark(#fff, #182530);
+  --border: light-dark(#d5dde4, #263644);
 
   /* A color means the same thing wherever it's used. */
   --running: #45d190;
