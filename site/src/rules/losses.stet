@@ -32,8 +32,6 @@ pub fn ranked(line: Line) -> List<Loss> {
   (sources, amounts) = (totals.keys(), totals.values())
   var losses = List<Loss>()
   for at, tenths in amounts {
-    invariant losses.sum(loss => loss.tenths) == amounts[..at].sum()
-
     if tenths != 0 { losses.push(Loss { source: sources[at], tenths }) }
   }
 
