@@ -1,5 +1,5 @@
 import test_tabs { css, open_tab, wait }
-import ./helpers { open_clean_line, text }
+import ./helpers { open_clean_line, play, text }
 
 with test_tabs
 
@@ -28,6 +28,19 @@ test "each conveyor is drawn with the bottles that are on it" {
   expect tab.count(css(".after-rinser .bottle")) == 20
   expect tab.count(css(".after-rinser .glass.full")) == 0
   expect tab.count(css(".after-filler .glass.full")) == 10
+}
+
+test "bottles are drawn where they are, with only the work that has been done on them" {
+  tab = open_clean_line()
+  belts = [".after-filler", ".after-capper", ".after-labeler"]
+  expect belts.map(belt => tab.count(css("{belt} .cap"))) == [0, 6, 6]
+  expect belts.map(belt => tab.count(css("{belt} .label"))) == [0, 0, 6]
+
+  // A queue starts one bottle short of the next machine, which is 294 away. A bottle is 14 wide.
+  tab.click("Jam the capper")
+  play(tab, 5)
+  expect tab.attribute(css(".after-filler g:nth-of-type(1)"), "transform") == "translate(280.0)"
+  expect tab.attribute(css(".after-filler g:nth-of-type(3)"), "transform") == "translate(252.0)"
 }
 
 test "the number keys send the mechanic, and P plays" {

@@ -1,5 +1,4 @@
-// Three sums that always come out. Each side is counted separately, and not worked out from the
-// other.
+// Three sums that always come out. Each side is counted separately.
 import ../figures { decimal, seconds }
 import ../rules/line { Line }
 import ../rules/losses

@@ -25,6 +25,9 @@ test "the shift stops at five minutes, and takes no more orders" with test_tabs 
   tab.click("Look at the line")
   expect text(tab, ".clock") == "5:00"
   expect tab.is_disabled("Play") and tab.is_disabled("Send mechanic to the packer")
+  tab.press("5")
+  tab.press("p")
+  expect text(tab, ".packer .send") == "Send mechanic" and tab.is_disabled("Play")
   tab.click("See the shift report")
   tab.click("Try again")
   expect text(tab, ".clock") == "0:00" and tab.count(css(".report")) == 0
@@ -33,9 +36,11 @@ test "the shift stops at five minutes, and takes no more orders" with test_tabs 
 
 test "the best score is kept after a reload, and a worse shift doesn't replace it" with test_tabs {
   tab = open_challenge()
+  tab.type("Filler speed", "0")
   play_to_the_end(tab)
   [lost, _, best] = tab.texts(css(".report dd")) else panic("the report has three figures")
   expect best == lost and lost != "300.0"
+  expect text(tab, ".sum.output").ends_with("+ {lost} lost")
 
   // A filler that's jammed from the start, with the mechanic elsewhere, loses everything.
   tab.reload()

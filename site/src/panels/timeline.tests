@@ -23,4 +23,7 @@ test "the timeline moves on to show the last five minutes" {
   play(tab, 280)
   expect tab.attribute(css(".strip-filler"), "viewBox") == "100 0 3000 26"
   expect tab.texts(css(".axis span")) == ["1:00", "2:00", "3:00", "4:00", "5:00"]
+
+  // From 0:10, two minutes are 110 of the 300 seconds along.
+  expect tab.attribute(css(".axis span", text: "2:00"), "style")?.starts_with("left: 36.66") == true
 }
