@@ -15,6 +15,7 @@
   --card: light-dark(#fff, #141f29);
   --popover: light-dark(#fff, #182530);
   --border: light-dark(#d5dde4, #263644);
+  --input: light-dark(#66788a, #8499ab);
 
   /* A color means the same thing wherever it's used. */
   --running: #45d190;
