@@ -9,13 +9,12 @@
   /* The page is always dark, except on paper. */
   --background: light-dark(#fff, #0c141b);
   --muted-foreground: light-dark(#4d5d6b, #a3b4c2);
-  --secondary: light-dark(#eef2f5, #243442);
-  --accent: light-dark(#e3e9ee, #2b3e4e);
+  --secondary: light-dark(#eef2f5, #20303d);
+  --accent: light-dark(#e3e9ee, #22323f);
   --muted: light-dark(#f4f6f8, #1b2935);
   --card: light-dark(#fff, #141f29);
   --popover: light-dark(#fff, #182530);
   --border: light-dark(#d5dde4, #263644);
-  --input: light-dark(#66788a, #8499ab);
 
   /* A color means the same thing wherever it's used. */
   --running: #45d190;

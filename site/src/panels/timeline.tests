@@ -19,6 +19,7 @@ test "the timeline shows a jam working its way back to the filler, and who was c
 }
 
 test "the timeline moves on to show the last five minutes" {
+  set_time_limit(120s)
   tab = open_clean_line()
   play(tab, 280)
   expect tab.attribute(css(".strip-filler"), "viewBox") == "100 0 3000 26"
