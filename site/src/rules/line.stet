@@ -193,6 +193,8 @@ fn Line.run_machine(edit self, at: Int) {
   blockage = if has_room { none } else { some(@machines[at + 1].hold_up()) }
   spent = @machines[at].progress
   exchange = @machines[at].run(shortage, blockage)
+  pace_setter = Int(@machines[at].pace_setter)
+  if not @machines[pace_setter].still_paces(@machines[at]) { @machines[at].set_own_pace() }
   if exchange.took {
     if at > 0 { @conveyors[at - 1].unload() } else { @fed += 1 }
   }

@@ -120,6 +120,82 @@ test "of two slow machines, the slower one is charged it all" {
   expect charged_in_a_minute(edit line, slower) == 300
 }
 
+// The causes that the filler stands idle for in the next few minutes.
+fn culprits(edit line: Line, minutes: Int) -> List<Cause> {
+  before = copy line
+  run(edit line, minutes * 60)
+  line.charges.keys().filter(cause => line.charged(cause) != before.charged(cause))
+}
+
+// Rejects can leave one machine only three bottles a minute ahead of another, with 60 to make up.
+const minutes_to_settle = 20
+
+test "the room that a reject makes doesn't move the blame to the faster of two slow machines" {
+  var line = Line()
+  run(edit line, 30)
+  line.set_speed(:capper, :easy)
+  line.set_speed(:labeler, :fast)
+  line.set_speed(:packer, :slow)
+  run(edit line, minutes_to_settle * 60 - 30)
+  before = line.idle
+  expect culprits(edit line, 10) == [Cause { station: :packer }]
+  expect line.idle - before == 1860
+}
+
+test "of any two slow machines, the slower is charged it all, even while the rest race" {
+  slow = each(Station.rinser, :capper, :labeler, :packer)
+  slower = each(Station.rinser, :capper, :labeler, :packer)
+  speeds = each((Speed.easy, Speed.slow), (:easy, :crawl), (:slow, :crawl))
+  if slow == slower { return }
+  var line = running_line()
+  for station in Station.all { line.set_speed(station, :racing) }
+  line.set_speed(slow, speeds.0)
+  line.set_speed(slower, speeds.1)
+  run(edit line, minutes_to_settle * 60)
+  expect culprits(edit line, 2) == [Cause { station: slower }]
+}
+
+test "whatever has happened, a line that has settled only charges its slowest machine" (
+  orders: List<Order>,
+  speeds: [Speed; 5],
+) {
+  set_time_limit(120s)
+  var line = Line()
+  for order in orders { follow(edit line, order) }
+  for at, station in Station.all {
+    line.mend(station)
+    line.set_speed(station, speeds[at])
+  }
+
+  run(edit line, minutes_to_settle * 60)
+  for cause in culprits(edit line, 5) {
+    pace = line.machine(cause.station).speed.per_minute()
+    expect not cause.is_jam() and line.machines.all(other => pace <= other.speed.per_minute())
+  }
+}
+
+test "a slow machine stops being charged for another's waits when it's sped up, or runs dry" {
+  var line = running_line()
+  line.set_speed(:capper, :easy)
+  line.set_speed(:labeler, :slow)
+  run(edit line, 300)
+  expect culprits(edit line, 1) == [Cause { station: :labeler }]
+  if each(true, false) { line.set_speed(:labeler, :easy) } else { _ = stop(edit line, :capper, 60) }
+  run(edit line, 3)
+  expect culprits(edit line, 1) == [Cause { station: :capper }]
+}
+
+test "a machine that keeps up isn't called slow when the one before it is turned down" {
+  var line = running_line()
+  line.set_speed(:capper, :racing)
+  line.set_speed(:labeler, :rated)
+  jam = stop(edit line, :labeler, 40)
+  for _ in 0..each(0..10) { line.tick() }
+  line.set_speed(:capper, :crawl)
+  run(edit line, 10)
+  expect line.charges.keys() == [jam, Cause { station: :capper }]
+}
+
 test "a filler that's turned down is never idle, but loses output" {
   var line = Line()
   line.set_speed(:filler, :crawl)

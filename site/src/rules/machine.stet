@@ -27,8 +27,8 @@ pub type Machine {
   pub readonly rejected: Int = 0,
   // Thousandths of a reject, which build up with each bottle until they make a whole one.
   spoilage: Int = 0,
-  // This is the machine itself, unless a slower one downstream kept its last bottle waiting.
-  pace_setter: Station,
+  // This is the machine itself, unless the queue for a slower one downstream has backed up to it.
+  pub readonly pace_setter: Station,
 }
   claim 0 <= @progress <= @cycle
   claim @rejected >= 0 and (@station != :rinser or @rejected == 0)
@@ -57,6 +57,14 @@ pub fn Machine.broken_by(self) -> Cause? {
 pub fn Machine.set_speed(edit self, speed: Speed) { @speed = speed }
 
 pub fn Machine.set_jam(edit self, jam: Int?) { @jam = jam }
+
+// Once its queue has backed up to another machine, this sets that one's pace for as long as it's
+// the slower, and has bottles to take. The room that a reject makes doesn't change that.
+pub fn Machine.still_paces(self, other: Machine) -> Bool {
+  @cycle > other.cycle and @activity is not :starved(_)
+}
+
+pub fn Machine.set_own_pace(edit self) { @pace_setter = @station }
 
 // What to blame if the conveyor that leads to this machine is full.
 pub fn Machine.hold_up(self) -> Cause {
@@ -110,7 +118,7 @@ fn Machine.release(edit self) -> Output {
   @progress = 0
   @pace_setter = match @activity {
     :blocked(cause) if not cause.is_jam() and Int(cause.station) > Int(@station) => cause.station
-    else => @station
+    else => @pace_setter
   }
 
   // Water can't spoil an empty bottle.

@@ -53,7 +53,7 @@ test "a jam downstream isn't blamed while a slow supply would starve the machine
   expect capper.held() == 1 and capper.activity == :starved(Cause { station: :filler })
 }
 
-test "a machine that's held to a slower one's pace blames it until a bottle leaves on time" {
+test "a machine that's held to a slower one's pace blames it until it's given its own back" {
   var capper = finished_capper()
   _ = capper.run(none, slow_labeler)
   for _ in 0..8 {
@@ -62,6 +62,8 @@ test "a machine that's held to a slower one's pace blames it until a bottle leav
   }
 
   _ = capper.run(none, none)
+  expect capper.hold_up() == slow_labeler
+  capper.set_own_pace()
   expect capper.hold_up() == Cause { station: :capper }
 }
 
