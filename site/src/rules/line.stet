@@ -1,4 +1,5 @@
 // The whole line: five machines, the four conveyors between them, and the books kept on them.
+import ./blame
 import ./conveyor { Conveyor }
 import ./machine { Machine }
 import ./plant { Cause, Speed, Station, rated_cycle }
@@ -16,7 +17,7 @@ pub type Line {
   pub readonly idle: Int = 0,
   pub readonly charges: Map<Cause, Int> = Map(),
   // The ticks that each jam has kept its machine broken.
-  downtimes: Map<Cause, Int> = Map(),
+  pub readonly downtimes: Map<Cause, Int> = Map(),
   // The extra ticks that the filler has spent on bottles because it was turned down.
   pub readonly turned_down: Int = 0,
 }
@@ -36,6 +37,9 @@ pub type Line {
       @charged(cause) + @conveyors[0].marks.count(mark => mark == cause) <= @downtime(cause)
     }
   }
+  // Only a tick moves a bottle or touches the books, so no charge is ever moved.
+  claim every pub method except [tick] { blame.is_same_moment(old self, self) }
+  claim every pub method { blame.leaves_old_jams_alone(old self, self) }
 
 spec fn rejects(machines: [Machine]) -> Int { machines.sum(machine => machine.rejected) }
 
@@ -105,27 +109,17 @@ pub fn Line.may_yet_charge(self, jam: Cause) -> Bool {
   @machine(jam.station).jam == jam.jam or @conveyors[0].marks.has(jam)
 }
 
-// From upstream, a jam has reached the filler when the bottles have run out, and it's that jam's
-// gap that has arrived. From downstream, it's when every conveyor between the two is full.
-spec fn has_reached_filler(line: Line, jam: Cause) -> Bool {
-  if jam.station == :rinser {
-    not line.conveyors[0].has_bottle_ready() and line.conveyors[0].marks[0] == jam
-  } else {
-    line.machine(jam.station).jam == jam.jam
-      and every at in 1..Int(jam.station) { line.conveyors[at].is_full() }
-  }
-}
-
 pub fn Line.tick(edit self) {
-  // An idle tick is charged to exactly one cause, and a working tick to none.
-  claim every cause: Cause {
-    @charged(cause) == old @charged(cause) + (if @culprit() == cause { 1 } else { 0 })
-  }
+  claim blame.charges_one_tick(old self, self)
 
-  claim @worked + @idle == old @worked + old @idle + 1
+  // Time alone neither starts a jam nor ends one.
+  claim @jam_count == old @jam_count
+  claim every at in 0..5 { @machines[at].jam == (old @machines)[at].jam }
 
   // A jam that the conveyors are still absorbing is charged nothing.
-  claim if @culprit() is some(cause) and cause.is_jam() { has_reached_filler(old self, cause) }
+  claim if @culprit() is some(cause) and cause.is_jam() {
+    blame.has_reached_filler(old self, cause)
+  }
 
   // Once a jam is over and its gap has gone, it's never charged again.
   claim every cause: Cause {
@@ -144,7 +138,10 @@ fn Line.run_machines(edit self) {
   claim @worked == old @worked + (if @culprit() is none { 1 } else { 0 })
   claim @conveyors[0].marks == old @conveyors[0].marks
   claim every at in 0..5 { @machines[at].jam == (old @machines)[at].jam }
-  claim if @culprit() is some(cause) and cause.is_jam() { has_reached_filler(old self, cause) }
+  claim if @culprit() is some(cause) and cause.is_jam() {
+    blame.has_reached_filler(old self, cause)
+  }
+
   claim blame_is_current(self)
 
   for at in reverse 0..5 { @run_machine(at) }

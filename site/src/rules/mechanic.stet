@@ -1,4 +1,5 @@
 // The only mechanic, who walks to the machine that she's sent to and mends whatever is wrong there.
+import ./blame
 import ./line { Line }
 import ./plant { Station, ticks_per_second }
 
@@ -43,6 +44,8 @@ pub fn Mechanic.tick(edit self, edit line: Line) {
     @position == position_of(station)
       or line.machine(station).jam == (old line).machine(station).jam
   }
+
+  claim blame.is_same_moment(old line, line) and blame.leaves_old_jams_alone(old line, line)
 
   if not @has_arrived() {
     @position += @heading()

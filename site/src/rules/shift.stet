@@ -1,9 +1,10 @@
 // A shift on the line: the supervisor's orders, the mechanic, and the jams as they happen.
+import ./blame
 import ./history { History }
 import ./lamp { Lamp, State }
 import ./line { Line }
-import ./mechanic { Mechanic }
-import ./plant { Cause, Speed, Station }
+import ./mechanic { Mechanic, paces_between_machines }
+import ./plant { Cause, Speed, Station, rated_cycle }
 import ./wear { Wear }
 
 pub type Order =
@@ -34,6 +35,21 @@ pub type Shift {
   pub readonly past_culprits: History<Station> = history.empty<Station>(),
   wear: List<Wear>,
 }
+  // The log only has jams that have happened, so one that it calls absorbed is over for good.
+  claim every stoppage in @stoppages {
+    stoppage.jam.jam is some(number) and number <= @line.jam_count
+  }
+  claim every method { blame.leaves_old_jams_alone(old @line, @line) }
+  // Only a tick moves a bottle or touches the books, so no order moves a charge.
+  claim every method except [tick] { blame.is_same_moment(old @line, @line) }
+  // A jam stays in its machine unless the mechanic is standing there.
+  claim every method {
+    every at in 0..5 {
+      if (old @line).machines[at].jam is some(number) {
+        @line.machines[at].jam == number or @mechanic.position == at * paces_between_machines
+      }
+    }
+  }
 
 // The same seed and the same orders always make the same shift.
 pub fn Shift.new(seed: Int) -> Shift {
@@ -41,6 +57,15 @@ pub fn Shift.new(seed: Int) -> Shift {
 }
 
 pub fn Shift.follow(edit self, order: Order) {
+  // The order is carried out, unless it's for a speed that the machine can't reach.
+  claim match order {
+    :set_speed(station, speed) =>
+      @line.machine(station).speed == speed or (station == :filler and speed.cycle < rated_cycle)
+    :jam(station) => @line.machine(station).jam is not none
+    :send_mechanic(station) => @mechanic.post == station
+    :allow_breakdowns(are_allowed) => @has_breakdowns == are_allowed
+  }
+
   match order {
     :set_speed(station, speed) => @line.set_speed(station, speed)
     :jam(station) => @jam(station)
@@ -55,6 +80,13 @@ fn Shift.jam(edit self, station: Station) {
 }
 
 pub fn Shift.tick(edit self) {
+  claim blame.charges_one_tick(old @line, @line)
+
+  // A jam that the conveyors are still absorbing is charged nothing.
+  claim if @line.culprit() is some(cause) and cause.is_jam() {
+    blame.has_reached_filler(old @line, cause)
+  }
+
   @line.tick()
   @watch_line()
   @mechanic.tick(edit @line)
