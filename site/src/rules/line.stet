@@ -29,6 +29,10 @@ pub type Line {
   // The filler's idle ticks are all charged, and its other ticks all went into bottles.
   claim @idle == @charges.values().sum()
   claim @worked == @filled * rated_cycle + @turned_down + @machines[1].progress
+  // No loss is negative, since the filler never beats its rating.
+  claim every _, ticks in @charges { ticks > 0 }
+  claim @turned_down >= 0 and @machines[1].speed.cycle >= rated_cycle
+  claim @machines[1].progress == 0 or @machines[1].cycle >= rated_cycle
   // Every bottle has been filled, unless it's yet to leave the filler.
   claim @fed == @machines[0].held() + @conveyors[0].bottles.size + @machines[1].held() + @filled
   // No jam is charged more than it lasted, even counting a gap that's yet to reach the filler.
@@ -69,14 +73,22 @@ pub fn Line.new() -> Line {
 
 pub fn Line.machine(self, station: Station) -> read Machine { @machines[Int(station)] }
 
-pub fn Line.rejected(self) -> Int { @machines.sum(machine => machine.rejected) }
+pub fn Line.rejected(self) -> Int {
+  claim result == rejects(@machines)
+
+  @machines.sum(machine => machine.rejected)
+}
 
 pub fn Line.on_line(self) -> Int {
+  claim result == bottles_in(@machines, @conveyors)
+
   @machines.sum(machine => machine.held()) + @conveyors.sum(belt => belt.bottles.size)
 }
 
 // The bottles that have left the filler, and are yet to be packed or rejected.
 pub fn Line.past_filler(self) -> Int {
+  claim result == bottles_in(@machines[2..], @conveyors[1..])
+
   @on_line() - @machines[0].held() - @conveyors[0].bottles.size - @machines[1].held()
 }
 
