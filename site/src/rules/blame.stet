@@ -58,3 +58,45 @@ pub spec fn leaves_old_jams_alone(before: Line, after: Line) -> Bool {
     }
   }
 }
+
+pub spec fn is_busy(machine: Machine) -> Bool { 0 < machine.progress < machine.cycle }
+
+pub spec fn is_finished(machine: Machine) -> Bool {
+  0 < machine.progress and machine.progress == machine.cycle
+}
+
+// From the filler up to this machine, each has a finished bottle and a full conveyor ahead of it.
+pub spec fn queue_reaches(line: Line, to: Int) -> Bool {
+  require 1 <= to < 5
+
+  every at in 1..to {
+    is_finished(line.machines[at]) and line.conveyors[at].bottles.size == 20
+  }
+}
+
+// The queue reaches this machine, which is jammed or is still working on a bottle.
+pub spec fn stops_queue(line: Line, at: Int) -> Bool {
+  require 1 <= at < 5
+
+  queue_reaches(line, at) and (is_busy(line.machines[at]) or line.machines[at].jam is not none)
+}
+
+// A jam holds the filler up when it has reached it, unless there would be a wait there anyway.
+pub spec fn holds_filler_up(line: Line, jam: Cause) -> Bool {
+  at = max(Int(jam.station), 1)
+  if is_busy(line.machines[at]) or not queue_reaches(line, at) { return false }
+  if any further in at + 1..5 { stops_queue(line, further) } { return false }
+  if not has_reached_filler(line, jam) { return false }
+
+  // A filler that has no bottle to take is waiting for the rinser anyway. But if it has a jam on
+  // each side, it's the one downstream that counts.
+  supply = line.conveyors[0]
+  jam.station == :rinser or supply.has_bottle_ready() or (at > 1 and supply.marks[0].is_jam())
+}
+
+// A jam is charged for every tick in which it holds the filler up, and for no other.
+pub spec fn charges_the_right_jam(before: Line, after: Line) -> Bool {
+  every jam: Cause {
+    if jam.is_jam() { (after.culprit() == jam) == holds_filler_up(before, jam) }
+  }
+}

@@ -19,11 +19,32 @@ pub type Conveyor {
   claim @bottles.size <= capacity
   claim @marks.size == length
 
+// Every bottle is on the belt, and no two overlap.
+pub spec fn Conveyor.is_spaced(self) -> Bool {
+  every behind, bottle in @bottles {
+    0 <= bottle.position <= length - behind * bottle_width and every ahead in 0..behind {
+      bottle.position + (behind - ahead) * bottle_width <= @bottles[ahead].position
+    }
+  }
+}
+
+// Each bottle has moved one step, unless it had already reached its place in the queue.
+pub spec fn has_advanced(before: Conveyor, after: Conveyor) -> Bool {
+  after.bottles.size == before.bottles.size
+    and if before.is_spaced() {
+      every place, bottle in after.bottles {
+        bottle.position == min(before.bottles[place].position + 1, length - place * bottle_width)
+      }
+    }
+}
+
 pub fn Conveyor.empty(mark: Cause) -> Conveyor {
   Conveyor { bottles: [], marks: List.filled(length, mark) }
 }
 
 pub fn Conveyor.full(mark: Cause) -> Conveyor {
+  claim result.is_spaced() and every bottle in result.bottles { bottle.position >= bottle_width }
+
   bottles = List.filled_by(capacity, place => Bottle { position: length - place * bottle_width })
   Conveyor { bottles, marks: List.filled(length, mark) }
 }
@@ -68,7 +89,7 @@ pub fn Conveyor.unload(edit self) {
 
 // Moves the belt one step. It slides under the bottles that have nowhere to go.
 pub fn Conveyor.advance(edit self, mark: Cause) {
-  claim @bottles.size == old @bottles.size
+  claim has_advanced(old self, self)
   claim @marks == (old @marks)[1..] + [mark]
 
   var limit = length

@@ -2,6 +2,7 @@
 import ./blame
 import ./conveyor { Conveyor }
 import ./machine { Machine }
+import ./motion { is_in_step }
 import ./plant { Cause, Speed, Station, rated_cycle }
 
 pub type Line {
@@ -44,6 +45,9 @@ pub type Line {
   // Only a tick moves a bottle or touches the books, so no charge is ever moved.
   claim every pub method except [tick] { blame.is_same_moment(old self, self) }
   claim every pub method { blame.leaves_old_jams_alone(old self, self) }
+  claim every pub method {
+    if is_in_step(old self) { is_in_step(self) }
+  }
 
 spec fn rejects(machines: [Machine]) -> Int { machines.sum(machine => machine.rejected) }
 
@@ -53,6 +57,8 @@ spec fn bottles_in(machines: [Machine], conveyors: [Conveyor]) -> Int {
 
 // A shift starts with a conveyor of rinsed bottles waiting, so no time is lost to starting up.
 pub fn Line.new() -> Line {
+  claim is_in_step(result)
+
   Line {
     machines: [
       Machine.with_finished_bottle(:rinser, :brisk),
@@ -123,6 +129,7 @@ pub fn Line.may_yet_charge(self, jam: Cause) -> Bool {
 
 pub fn Line.tick(edit self) {
   claim blame.charges_one_tick(old self, self)
+  claim if is_in_step(old self) { blame.charges_the_right_jam(old self, self) }
 
   // Time alone neither starts a jam nor ends one.
   claim @jam_count == old @jam_count
@@ -141,7 +148,12 @@ pub fn Line.tick(edit self) {
   }
 
   @run_machines()
+  spec run = self
   @close_tick()
+  proof if is_in_step(old self) {
+    motion.blame_follows_the_queue(old self, run)
+    motion.stays_in_step(old self, run, self)
+  }
 }
 
 // The packer goes first, so that the room that one machine makes is there for the one before it.
@@ -155,8 +167,22 @@ fn Line.run_machines(edit self) {
   }
 
   claim blame_is_current(self)
+  claim motion.have_machines_run(old self, self)
 
-  for at in reverse 0..5 { @run_machine(at) }
+  for at in reverse 0..5 {
+    invariant motion.have_run_from(old self, self, at)
+    invariant identical(@charges, old @charges)
+      and @idle == old @idle
+      and @jam_count == old @jam_count
+    invariant @worked
+      == old @worked + (if at <= 1 and @machines[1].activity == :working { 1 } else { 0 })
+    invariant @conveyors[0].marks == old @conveyors[0].marks
+    invariant every other in 0..5 { @machines[other].jam == (old @machines)[other].jam }
+
+    spec from = self
+    @run_machine(at)
+    proof motion.turns_add_up(old self, from, self, at)
+  }
 }
 
 // The rinser marks its belt with a jam only while that has it broken. The filler blames a jam only
@@ -173,7 +199,7 @@ spec fn blame_is_current(line: Line) -> Bool {
 // Moves the belts, and enters the tick in the books.
 fn Line.close_tick(edit self) {
   proved require blame_is_current(self)
-  claim identical(@machines, old @machines) and @worked == old @worked
+  claim motion.have_belts_moved(old self, self) and @worked == old @worked
   claim @conveyors[0].marks == (old @conveyors[0].marks)[1..] + [@machines[0].mark()]
 
   // A jam lasts for just the ticks in which it has its machine broken.
@@ -195,6 +221,11 @@ fn Line.close_tick(edit self) {
 
 fn Line.run_machine(edit self, at: Int) {
   proved require 0 <= at < 5
+  claim motion.is_one_turn(old self, self, at)
+  claim identical(@charges, old @charges) and @idle == old @idle and @jam_count == old @jam_count
+  claim @worked == old @worked + (if at == 1 and @machines[1].activity == :working { 1 } else { 0 })
+  claim @conveyors[0].marks == old @conveyors[0].marks
+    and @machines[at].jam == (old @machines)[at].jam
 
   // The rinser never runs out of empties, nor the packer of crates.
   shortage = if at > 0 { @conveyors[at - 1].shortage() } else { none }

@@ -31,6 +31,7 @@ pub type Machine {
   pub readonly pace_setter: Station,
 }
   claim 0 <= @progress <= @cycle
+  claim @progress == 0 or @cycle >= Speed.racing.cycle
   claim @rejected >= 0 and (@station != :rinser or @rejected == 0)
   claim Int(@pace_setter) >= Int(@station)
 

@@ -1,6 +1,7 @@
 // The only mechanic, who walks to the machine that she's sent to and mends whatever is wrong there.
 import ./blame
 import ./line { Line }
+import ./motion { is_in_step }
 import ./plant { Station, ticks_per_second }
 
 // She takes one pace in each tick, and this many from one machine to the next.
@@ -46,6 +47,7 @@ pub fn Mechanic.tick(edit self, edit line: Line) {
   }
 
   claim blame.is_same_moment(old line, line) and blame.leaves_old_jams_alone(old line, line)
+  claim if is_in_step(old line) { is_in_step(line) }
 
   if not @has_arrived() {
     @position += @heading()

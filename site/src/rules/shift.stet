@@ -4,6 +4,7 @@ import ./history { History }
 import ./lamp { Lamp, State }
 import ./line { Line }
 import ./mechanic { Mechanic, paces_between_machines }
+import ./motion { is_in_step }
 import ./plant { Cause, Speed, Station, rated_cycle }
 import ./wear { Wear }
 
@@ -35,6 +36,7 @@ pub type Shift {
   pub readonly past_culprits: History<Station> = history.empty<Station>(),
   wear: List<Wear>,
 }
+  claim is_in_step(@line)
   // The log only has jams that have happened, so one that it calls absorbed is over for good.
   claim every stoppage in @stoppages {
     stoppage.jam.jam is some(number) and number <= @line.jam_count
@@ -81,6 +83,7 @@ fn Shift.jam(edit self, station: Station) {
 
 pub fn Shift.tick(edit self) {
   claim blame.charges_one_tick(old @line, @line)
+  claim blame.charges_the_right_jam(old @line, @line)
 
   // A jam that the conveyors are still absorbing is charged nothing.
   claim if @line.culprit() is some(cause) and cause.is_jam() {

@@ -1,0 +1,171 @@
+// How the line moves in a tick, and what follows from that about the blame. It's all for the
+// prover. The lemmas see the line `before` a tick, when its machines have `run`, and `after` its
+// belts move.
+import ./blame { is_busy, is_finished, queue_reaches, stops_queue }
+import ./conveyor { Bottle, Conveyor, bottle_width }
+import ./line { Line }
+import ./machine { Activity, Machine }
+import ./plant { Cause }
+
+spec fn has_taken(machine: Machine) -> Bool {
+  machine.activity == :working and machine.progress == 1
+}
+
+spec fn has_run(was: Machine, now: Machine, shortage: Cause?, blockage: Cause?) -> Bool {
+  if is_busy(was) {
+    return now.activity == :working and now.progress == was.progress + 1 and now.cycle == was.cycle
+  }
+
+  if is_finished(was) and blockage is some(cause) {
+    wait = match shortage {
+      some(supply) if cause.is_jam() and not supply.is_jam() => Activity.starved(supply)
+      else => Activity.blocked(cause)
+    }
+
+    return now.activity == wait and now.progress == was.progress and now.cycle == was.cycle
+  }
+
+  if shortage is none and was.jam is none { return has_taken(now) }
+  wait = match shortage {
+    some(supply) => Activity.starved(supply)
+    none => Activity.jammed(Cause { station: was.station, jam: was.jam })
+  }
+
+  progress = if was.jam is none { 0 } else { was.progress }
+  now.activity == wait and now.progress == progress and now.cycle == was.cycle
+}
+
+spec fn shortage_at(line: Line, at: Int) -> Cause? {
+  require 0 <= at < 5
+
+  if at > 0 { line.conveyors[at - 1].shortage() } else { none }
+}
+
+spec fn less_taken(bottles: [Bottle], taker: Machine) -> [Bottle] {
+  if has_taken(taker) and bottles.size > 0 { bottles[1..] } else { bottles }
+}
+
+spec fn plus_given(bottles: [Bottle], was: Machine, now: Machine) -> [Bottle] {
+  has_given = is_finished(was) and now.progress <= 1 and now.rejected == was.rejected
+  if has_given { bottles + [Bottle { position: 0 }] } else { bottles }
+}
+
+// One machine's turn, which only touches it and the conveyors on either side.
+pub spec fn is_one_turn(from: Line, to: Line, at: Int) -> Bool {
+  require 0 <= at < 5
+
+  (was, now) = (from.machines[at], to.machines[at])
+  is_blocked = at < 4 and from.conveyors[at].is_full()
+  blockage = if is_blocked { some(from.machines[at + 1].hold_up()) } else { none }
+  has_run(was, now, shortage_at(from, at), blockage)
+    and (every other in 0..5 {
+      other == at or identical(to.machines[other], from.machines[other])
+    })
+    and (every belt in 0..4 {
+      belt == at - 1 or belt == at or identical(to.conveyors[belt], from.conveyors[belt])
+    })
+    and (at == 0 or to.conveyors[at - 1].bottles == less_taken(from.conveyors[at - 1].bottles, now))
+    and (at == 4 or to.conveyors[at].bottles == plus_given(from.conveyors[at].bottles, was, now))
+}
+
+// The same turn, seen from the two ends of the round.
+spec fn has_had_turn(before: Line, run: Line, at: Int) -> Bool {
+  require 0 <= at < 5
+
+  is_blocked = at < 4 and before.conveyors[at].is_full() and not has_taken(run.machines[at + 1])
+  blockage = if is_blocked { some(run.machines[at + 1].hold_up()) } else { none }
+  has_run(before.machines[at], run.machines[at], shortage_at(before, at), blockage)
+}
+
+// A conveyor loses the bottle that the next machine took, and gains any that was handed on.
+spec fn has_traded(before: Line, run: Line, at: Int) -> Bool {
+  require 0 <= at < 4
+
+  kept = less_taken(before.conveyors[at].bottles, run.machines[at + 1])
+  run.conveyors[at].bottles == plus_given(kept, before.machines[at], run.machines[at])
+}
+
+// The machines from `first` on have had their turns, and the others are waiting for theirs.
+pub spec fn have_run_from(before: Line, line: Line, first: Int) -> Bool {
+  require 0 <= first <= 5
+
+  (every at in first..5 { has_had_turn(before, line, at) })
+    and (every at in first..4 { has_traded(before, line, at) })
+    and (every at in 0..first { identical(line.machines[at], before.machines[at]) })
+    and (every at in 0..first - 1 { identical(line.conveyors[at], before.conveyors[at]) })
+    and (first == 0
+      or first == 5
+      or line.conveyors[first - 1].bottles
+        == less_taken(before.conveyors[first - 1].bottles, line.machines[first]))
+}
+
+pub proof fn turns_add_up(before: Line, from: Line, to: Line, at: Int) {
+  require 0 <= at < 5, have_run_from(before, from, at + 1), is_one_turn(from, to, at)
+  claim have_run_from(before, to, at)
+}
+
+pub spec fn have_machines_run(before: Line, run: Line) -> Bool {
+  (every at in 0..5 { has_had_turn(before, run, at) })
+    and every at in 0..4 { has_traded(before, run, at) }
+}
+
+pub spec fn have_belts_moved(run: Line, after: Line) -> Bool {
+  identical(after.machines, run.machines) and every at in 0..4 {
+    conveyor.has_advanced(run.conveyors[at], after.conveyors[at])
+  }
+}
+
+// The last bottle that a machine put down has been moving away for as long as it has had the next.
+spec fn is_clearing(belt: Conveyor, machine: Machine) -> Bool {
+  belt.is_spaced()
+    and every bottle in belt.bottles { bottle.position >= min(machine.progress, bottle_width) }
+}
+
+// The belts have kept time with the machines. It's false partway through a tick, so it can't be a
+// claim of Line's. Each of Line's public methods keeps it, and Shift claims it.
+pub spec fn is_in_step(line: Line) -> Bool {
+  every at in 0..4 { is_clearing(line.conveyors[at], line.machines[at]) }
+}
+
+pub proof fn stays_in_step(before: Line, run: Line, after: Line) {
+  require is_in_step(before), have_machines_run(before, run), have_belts_moved(run, after)
+  claim is_in_step(after)
+
+  prove every at in 0..4 { is_clearing(after.conveyors[at], after.machines[at]) } by {
+    keeps_clearing(before, run, after, at)
+  }
+}
+
+proof fn keeps_clearing(before: Line, run: Line, after: Line, at: Int) {
+  require 0 <= at < 4, is_clearing(before.conveyors[at], before.machines[at])
+  require has_had_turn(before, run, at), has_traded(before, run, at), have_belts_moved(run, after)
+  claim is_clearing(after.conveyors[at], after.machines[at])
+
+  prove run.conveyors[at].is_spaced()
+}
+
+// So no machine is starved while the one before it is blocked.
+proof fn full_belt_has_bottle_ready(belt: Conveyor, machine: Machine) {
+  require is_clearing(belt, machine), is_finished(machine), belt.is_full()
+  claim belt.has_bottle_ready()
+
+  prove belt.bottles[conveyor.capacity - 1].position >= bottle_width
+}
+
+pub proof fn blame_follows_the_queue(before: Line, run: Line) {
+  require is_in_step(before), have_machines_run(before, run)
+  claim blame.charges_the_right_jam(before, run)
+
+  prove every at in 1..4 {
+    if is_finished(before.machines[at]) and before.conveyors[at].is_full() {
+      before.conveyors[at].has_bottle_ready()
+    }
+  } by {
+    full_belt_has_bottle_ready(before.conveyors[at], before.machines[at])
+  }
+
+  prove has_had_turn(before, run, 1),
+    has_had_turn(before, run, 2),
+    has_had_turn(before, run, 3),
+    has_had_turn(before, run, 4)
+}
