@@ -2,7 +2,7 @@
 // compares the line before and after a tick or an order.
 import ./line { Line }
 import ./machine { Machine }
-import ./plant { Cause }
+import ./plant { Cause, rated_cycle }
 
 // No bottle has moved and nothing has been entered in the books. Only speeds and jams may differ.
 pub spec fn is_same_moment(before: Line, after: Line) -> Bool {
@@ -98,5 +98,29 @@ pub spec fn holds_filler_up(line: Line, jam: Cause) -> Bool {
 pub spec fn charges_the_right_jam(before: Line, after: Line) -> Bool {
   every jam: Cause {
     if jam.is_jam() { (after.culprit() == jam) == holds_filler_up(before, jam) }
+  }
+}
+
+// The queue from the filler ends at this machine, which has already spent longer on its bottle than
+// any of those that are waiting for it spent on theirs. So it's running at under 60 a minute.
+pub spec fn is_holding_queue_back(line: Line, at: Int) -> Bool {
+  require 2 <= at < 5
+
+  machine = line.machines[at]
+  queue_reaches(line, at)
+    and is_busy(machine)
+    and machine.cycle > rated_cycle
+    and every waiting in 1..at { machine.cycle > line.machines[waiting].cycle }
+}
+
+// A machine after the filler is only charged for being slow while it holds the queue back, or is
+// slower still than one before it that does. The filler is never charged for waiting on itself.
+pub spec fn only_calls_slow_machines_slow(before: Line, after: Line) -> Bool {
+  cause = after.culprit() else return true
+  if cause.is_jam() or cause.station == :rinser { return true }
+  blamed = Int(cause.station)
+  any at in 2..=blamed {
+    is_holding_queue_back(before, at)
+      and (at == blamed or after.machines[blamed].cycle > before.machines[at].cycle)
   }
 }

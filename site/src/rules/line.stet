@@ -130,6 +130,7 @@ pub fn Line.may_yet_charge(self, jam: Cause) -> Bool {
 pub fn Line.tick(edit self) {
   claim blame.charges_one_tick(old self, self)
   claim if is_in_step(old self) { blame.charges_the_right_jam(old self, self) }
+  claim if is_in_step(old self) { blame.only_calls_slow_machines_slow(old self, self) }
 
   // Time alone neither starts a jam nor ends one.
   claim @jam_count == old @jam_count

@@ -41,6 +41,13 @@ spec fn shortage_at(line: Line, at: Int) -> Cause? {
   if at > 0 { line.conveyors[at - 1].shortage() } else { none }
 }
 
+spec fn has_slower_pace_setter(line: Line, at: Int) -> Bool {
+  require 0 <= at < 5
+
+  setter = Int(line.machines[at].pace_setter)
+  setter == at or line.machines[setter].cycle > line.machines[at].cycle
+}
+
 spec fn less_taken(bottles: [Bottle], taker: Machine) -> [Bottle] {
   if has_taken(taker) and bottles.size > 0 { bottles[1..] } else { bottles }
 }
@@ -58,6 +65,7 @@ pub spec fn is_one_turn(from: Line, to: Line, at: Int) -> Bool {
   is_blocked = at < 4 and from.conveyors[at].is_full()
   blockage = if is_blocked { some(from.machines[at + 1].hold_up()) } else { none }
   has_run(was, now, shortage_at(from, at), blockage)
+    and has_slower_pace_setter(to, at)
     and (every other in 0..5 {
       other == at or identical(to.machines[other], from.machines[other])
     })
@@ -75,6 +83,7 @@ spec fn has_had_turn(before: Line, run: Line, at: Int) -> Bool {
   is_blocked = at < 4 and before.conveyors[at].is_full() and not has_taken(run.machines[at + 1])
   blockage = if is_blocked { some(run.machines[at + 1].hold_up()) } else { none }
   has_run(before.machines[at], run.machines[at], shortage_at(before, at), blockage)
+    and has_slower_pace_setter(run, at)
 }
 
 // A conveyor loses the bottle that the next machine took, and gains any that was handed on.
@@ -121,10 +130,30 @@ spec fn is_clearing(belt: Conveyor, machine: Machine) -> Bool {
     and every bottle in belt.bottles { bottle.position >= min(machine.progress, bottle_width) }
 }
 
+spec fn is_packed_solid(line: Line, from: Int, to: Int) -> Bool {
+  require 1 <= from <= to < 5
+
+  every at in from..to {
+    line.conveyors[at].is_full() and line.machines[at].progress > 0
+  }
+}
+
+// A solid queue only moves when the machine at its head takes a bottle, so none of those behind it
+// has had its own bottle for longer.
+spec fn follows_its_head(line: Line, from: Int, to: Int) -> Bool {
+  require 1 <= from <= to < 5
+
+  if is_packed_solid(line, from, to) and is_busy(line.machines[to]) {
+    line.machines[from].progress <= line.machines[to].progress
+  }
+}
+
 // The belts have kept time with the machines. It's false partway through a tick, so it can't be a
 // claim of Line's. Each of Line's public methods keeps it, and Shift claims it.
 pub spec fn is_in_step(line: Line) -> Bool {
-  every at in 0..4 { is_clearing(line.conveyors[at], line.machines[at]) }
+  (every at in 0..4 { is_clearing(line.conveyors[at], line.machines[at]) }) and every to in 2..5 {
+    every from in 1..to { follows_its_head(line, from, to) }
+  }
 }
 
 pub proof fn stays_in_step(before: Line, run: Line, after: Line) {
@@ -133,6 +162,25 @@ pub proof fn stays_in_step(before: Line, run: Line, after: Line) {
 
   prove every at in 0..4 { is_clearing(after.conveyors[at], after.machines[at]) } by {
     keeps_clearing(before, run, after, at)
+  }
+
+  prove every to in 2..5 {
+    every from in 1..to { follows_its_head(after, from, to) }
+  } by {
+    queue_moves_as_one(before, run, from, to)
+  }
+}
+
+// A queue that's solid now either was solid and has stood still, or has just moved up to its tail.
+proof fn queue_moves_as_one(before: Line, run: Line, from: Int, to: Int) {
+  require 1 <= from <= to < 5, have_machines_run(before, run), is_packed_solid(run, from, to)
+  decreases to - from
+  claim has_taken(run.machines[from])
+    or (is_packed_solid(before, from, to) and not has_taken(run.machines[to]))
+
+  if from < to {
+    queue_moves_as_one(before, run, from + 1, to)
+    prove has_had_turn(before, run, from), has_traded(before, run, from)
   }
 }
 
@@ -155,6 +203,7 @@ proof fn full_belt_has_bottle_ready(belt: Conveyor, machine: Machine) {
 pub proof fn blame_follows_the_queue(before: Line, run: Line) {
   require is_in_step(before), have_machines_run(before, run)
   claim blame.charges_the_right_jam(before, run)
+  claim blame.only_calls_slow_machines_slow(before, run)
 
   prove every at in 1..4 {
     if is_finished(before.machines[at]) and before.conveyors[at].is_full() {

@@ -84,6 +84,7 @@ fn Shift.jam(edit self, station: Station) {
 pub fn Shift.tick(edit self) {
   claim blame.charges_one_tick(old @line, @line)
   claim blame.charges_the_right_jam(old @line, @line)
+  claim blame.only_calls_slow_machines_slow(old @line, @line)
 
   // A jam that the conveyors are still absorbing is charged nothing.
   claim if @line.culprit() is some(cause) and cause.is_jam() {
