@@ -2,7 +2,7 @@
 // compares the line before and after a tick or an order.
 import ./line { Line }
 import ./machine { Machine }
-import ./plant { Cause, rated_cycle }
+import ./plant { Cause, rated_cycle, ticks_per_second }
 
 // No bottle has moved and nothing has been entered in the books. Only speeds and jams may differ.
 pub spec fn is_same_moment(before: Line, after: Line) -> Bool {
@@ -11,6 +11,7 @@ pub spec fn is_same_moment(before: Line, after: Line) -> Bool {
     and (after.worked, after.idle, after.turned_down)
       == (before.worked, before.idle, before.turned_down)
     and (after.fed, after.filled, after.packed) == (before.fed, before.filled, before.packed)
+    and after.rinser_kept_up == before.rinser_kept_up
     and identical(after.conveyors, before.conveyors)
     and every at in 0..5 { has_same_work(before.machines[at], after.machines[at]) }
 }
@@ -113,11 +114,18 @@ pub spec fn is_holding_queue_back(line: Line, at: Int) -> Bool {
     and every waiting in 1..at { machine.cycle > line.machines[waiting].cycle }
 }
 
-// A machine after the filler is only charged for being slow while it holds the queue back, or is
-// slower still than one before it that does. The filler is never charged for waiting on itself.
+// The rinser is only charged for being slow if the filler has run out, and it was slow in the six
+// seconds that a bottle takes to cross. A machine after the filler is only charged while it holds
+// the queue back, or is slower still than one before it that does. The filler is never charged for
+// waiting on itself.
 pub spec fn only_calls_slow_machines_slow(before: Line, after: Line) -> Bool {
   cause = after.culprit() else return true
-  if cause.is_jam() or cause.station == :rinser { return true }
+  if cause.is_jam() { return true }
+  if cause.station == :rinser {
+    return not before.conveyors[0].has_bottle_ready()
+      and before.rinser_kept_up < 6 * ticks_per_second
+  }
+
   blamed = Int(cause.station)
   any at in 2..=blamed {
     is_holding_queue_back(before, at)

@@ -28,6 +28,11 @@ pub spec fn Conveyor.is_spaced(self) -> Bool {
   }
 }
 
+// The bottle is at a mark's step of the belt, or less than `reach` steps ahead of it.
+pub spec fn is_just_ahead(bottle: Bottle, mark: Int, reach: Int) -> Bool {
+  length - mark <= bottle.position < length - mark + reach
+}
+
 // Each bottle has moved one step, unless it had already reached its place in the queue.
 pub spec fn has_advanced(before: Conveyor, after: Conveyor) -> Bool {
   after.bottles.size == before.bottles.size
@@ -44,6 +49,10 @@ pub fn Conveyor.empty(mark: Cause) -> Conveyor {
 
 pub fn Conveyor.full(mark: Cause) -> Conveyor {
   claim result.is_spaced() and every bottle in result.bottles { bottle.position >= bottle_width }
+  claim result.is_full()
+  claim every at in 0..length {
+    is_just_ahead(result.bottles[at / bottle_width], at, bottle_width)
+  }
 
   bottles = List.filled_by(capacity, place => Bottle { position: length - place * bottle_width })
   Conveyor { bottles, marks: List.filled(length, mark) }

@@ -21,7 +21,10 @@ pub type Line {
   pub readonly downtimes: Map<Cause, Int> = Map(),
   // The extra ticks that the filler has spent on bottles because it was turned down.
   pub readonly turned_down: Int = 0,
+  // The ticks since the rinser last had a bottle at under 60 a minute, up to a belt's length.
+  pub readonly rinser_kept_up: ProofOnly<Int> = proof_only(conveyor.length),
 }
+  claim 0 <= @rinser_kept_up <= conveyor.length
   claim every at in 0..5 { Int(@machines[at].station) == at }
   claim every mark in @conveyors[0].marks { mark.station == :rinser }
   claim @machines[0].activity is not :starved(_)
@@ -178,6 +181,7 @@ fn Line.run_machines(edit self) {
     invariant @worked
       == old @worked + (if at <= 1 and @machines[1].activity == :working { 1 } else { 0 })
     invariant @conveyors[0].marks == old @conveyors[0].marks
+    invariant @rinser_kept_up == old @rinser_kept_up
     invariant every other in 0..5 { @machines[other].jam == (old @machines)[other].jam }
 
     spec from = self
@@ -201,7 +205,6 @@ spec fn blame_is_current(line: Line) -> Bool {
 fn Line.close_tick(edit self) {
   proved require blame_is_current(self)
   claim motion.have_belts_moved(old self, self) and @worked == old @worked
-  claim @conveyors[0].marks == (old @conveyors[0].marks)[1..] + [@machines[0].mark()]
 
   // A jam lasts for just the ticks in which it has its machine broken.
   claim every jam: Cause {
@@ -209,6 +212,9 @@ fn Line.close_tick(edit self) {
       == old @downtime(jam) + (if @machine(jam.station).broken_by() == jam { 1 } else { 0 })
   }
 
+  @rinser_kept_up = proof_only(
+    if @machines[0].cycle > rated_cycle { 0 } else { min(@rinser_kept_up + 1, conveyor.length) }
+  )
   for at in 0..4 { @conveyors[at].advance(@machines[at].mark()) }
   for at in 0..5 {
     if @machines[at].broken_by() is some(jam) { @downtimes.get_or_insert(jam, 0) += 1 }

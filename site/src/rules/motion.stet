@@ -2,10 +2,10 @@
 // prover. The lemmas see the line `before` a tick, when its machines have `run`, and `after` its
 // belts move.
 import ./blame { is_busy, is_finished, queue_reaches, stops_queue }
-import ./conveyor { Bottle, Conveyor, bottle_width }
+import ./conveyor { Bottle, Conveyor, bottle_width, is_just_ahead }
 import ./line { Line }
 import ./machine { Activity, Machine }
-import ./plant { Cause }
+import ./plant { Cause, rated_cycle }
 
 spec fn has_taken(machine: Machine) -> Bool {
   machine.activity == :working and machine.progress == 1
@@ -114,14 +114,21 @@ pub proof fn turns_add_up(before: Line, from: Line, to: Line, at: Int) {
 }
 
 pub spec fn have_machines_run(before: Line, run: Line) -> Bool {
-  (every at in 0..5 { has_had_turn(before, run, at) })
-    and every at in 0..4 { has_traded(before, run, at) }
+  run.conveyors[0].marks == before.conveyors[0].marks
+    and run.rinser_kept_up == before.rinser_kept_up
+    and (every at in 0..5 { has_had_turn(before, run, at) })
+    and (every at in 0..4 { has_traded(before, run, at) })
 }
 
 pub spec fn have_belts_moved(run: Line, after: Line) -> Bool {
-  identical(after.machines, run.machines) and every at in 0..4 {
-    conveyor.has_advanced(run.conveyors[at], after.conveyors[at])
-  }
+  rinser = run.machines[0]
+  kept_up = if rinser.cycle > rated_cycle { 0 } else { run.rinser_kept_up + 1 }
+  identical(after.machines, run.machines)
+    and after.conveyors[0].marks == run.conveyors[0].marks[1..] + [rinser.mark()]
+    and after.rinser_kept_up == min(kept_up, conveyor.length)
+    and (every at in 0..4 {
+      conveyor.has_advanced(run.conveyors[at], after.conveyors[at])
+    })
 }
 
 // The last bottle that a machine put down has been moving away for as long as it has had the next.
@@ -148,12 +155,35 @@ spec fn follows_its_head(line: Line, from: Int, to: Int) -> Bool {
   }
 }
 
+// Unless this mark is a jam's, the filler will be working when it arrives, or have a bottle ready.
+spec fn is_supplied(line: Line, mark: Int) -> Bool {
+  require 0 <= mark < conveyor.length
+
+  filler = line.machines[1]
+  line.conveyors[0].marks[mark].is_jam()
+    or (is_busy(filler) and mark < filler.cycle - filler.progress)
+    or any bottle in line.conveyors[0].bottles { is_just_ahead(bottle, mark, rated_cycle) }
+}
+
+// The rinser always has a bottle, which it took as it put the last one down.
+spec fn rinses_without_a_break(line: Line) -> Bool {
+  (rinser, bottles) = (line.machines[0], line.conveyors[0].bottles)
+  rinser.progress > 0
+    and if is_busy(rinser) and rinser.cycle <= rated_cycle {
+      bottles.size > 0 and bottles[bottles.size - 1].position <= rinser.progress
+    }
+}
+
 // The belts have kept time with the machines. It's false partway through a tick, so it can't be a
 // claim of Line's. Each of Line's public methods keeps it, and Shift claims it.
 pub spec fn is_in_step(line: Line) -> Bool {
-  (every at in 0..4 { is_clearing(line.conveyors[at], line.machines[at]) }) and every to in 2..5 {
-    every from in 1..to { follows_its_head(line, from, to) }
-  }
+  first_on_time = conveyor.length - line.rinser_kept_up
+  (every at in 0..4 { is_clearing(line.conveyors[at], line.machines[at]) })
+    and rinses_without_a_break(line)
+    and (every mark in first_on_time..conveyor.length { is_supplied(line, mark) })
+    and every to in 2..5 {
+      every from in 1..to { follows_its_head(line, from, to) }
+    }
 }
 
 pub proof fn stays_in_step(before: Line, run: Line, after: Line) {
@@ -168,6 +198,48 @@ pub proof fn stays_in_step(before: Line, run: Line, after: Line) {
     every from in 1..to { follows_its_head(after, from, to) }
   } by {
     queue_moves_as_one(before, run, from, to)
+  }
+
+  new_mark_is_supplied(before, run, after)
+  prove every mark in conveyor.length - after.rinser_kept_up..conveyor.length - 1 {
+    is_supplied(after, mark)
+  } by {
+    mark_stays_supplied(before, run, after, mark)
+  }
+}
+
+proof fn new_mark_is_supplied(before: Line, run: Line, after: Line) {
+  require is_clearing(before.conveyors[0], before.machines[0]), rinses_without_a_break(before)
+  require have_machines_run(before, run), have_belts_moved(run, after)
+  claim rinses_without_a_break(after)
+  claim if after.machines[0].cycle <= rated_cycle { is_supplied(after, conveyor.length - 1) }
+
+  prove has_had_turn(before, run, 0), has_had_turn(before, run, 1), has_traded(before, run, 0)
+  prove run.conveyors[0].is_spaced()
+
+  bottles = after.conveyors[0].bottles
+  prove if after.machines[0].cycle <= rated_cycle and not after.machines[0].mark().is_jam() {
+    bottles.size > 0 and is_just_ahead(bottles[bottles.size - 1], conveyor.length - 1, rated_cycle)
+  }
+}
+
+// A mark rides behind the same bottle until that stops, and then slides under the queue.
+proof fn mark_stays_supplied(before: Line, run: Line, after: Line, mark: Int) {
+  require 0 <= mark < conveyor.length - 1, is_supplied(before, mark + 1)
+  require is_clearing(before.conveyors[0], before.machines[0])
+  require have_machines_run(before, run), have_belts_moved(run, after)
+  claim is_supplied(after, mark)
+
+  prove has_had_turn(before, run, 0), has_had_turn(before, run, 1), has_traded(before, run, 0)
+  prove run.conveyors[0].is_spaced()
+
+  bottles = after.conveyors[0].bottles
+  if before.conveyors[0].bottles.find_where(bottle => is_just_ahead(bottle, mark + 1, rated_cycle))
+      is some(found) {
+    place = if has_taken(run.machines[1]) { found - 1 } else { found }
+    prove place < 0
+      or is_just_ahead(bottles[place], mark, rated_cycle)
+      or (place > 0 and is_just_ahead(bottles[place - 1], mark, rated_cycle))
   }
 }
 
