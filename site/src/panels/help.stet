@@ -26,6 +26,11 @@ pub view Help(on.close) {
       "above 60 a minute win that slack back, but reject more bottles and wear faster."
     </p>
     <p>
+      <b>"A charge is final. "</b>
+      "Beside a slow machine, the filler may make up a stoppage later. The jam keeps its charge, and "
+      "the slow machine is charged that much less."
+    </p>
+    <p>
       <b>"There's one mechanic. "</b>
       "She mends whichever machine she's at, and stays until you send her on. A repair that she "
       "leaves keeps its progress."

@@ -263,6 +263,27 @@ test "at any speeds, a jam that the filler never feels is charged nothing" (
   }
 }
 
+test "when the filler catches up after a jam, the slow machine is charged that much less" {
+  slow = each(Station.rinser, :capper, :labeler, :packer)
+  station = each(Station.all)
+  if station == slow { return }
+  var line = running_line()
+  line.set_speed(slow, each(Speed.crawl, :slow, :easy))
+  run(edit line, 400)
+  var twin = copy line
+  jam = stop(edit line, station, 10)
+  run(edit line, 200)
+  run(edit twin, 210)
+  expect line.idle == twin.idle and line.packed == twin.packed
+
+  pace = Cause { station: slow }
+  expect line.charged(pace) == twin.charged(pace) - line.charged(jam)
+
+  // The conveyors on the way to a slow machine are full already, so they can't absorb anything.
+  has_no_slack = station == :filler or Int(Station.filler) < Int(station) < Int(slow)
+  expect (line.charged(jam) > 0) == has_no_slack
+}
+
 test "a machine that has always kept up with the filler is never called slow" (
   orders: List<Order>,
 ) {

@@ -1,5 +1,6 @@
 // Each scenario has to do what its brief says.
 import ./plant { Cause, Speed, Station }
+import ./shift { outcome }
 
 fn run(edit shift: Shift, seconds: Int) {
   for _ in 0..seconds * ticks_per_second { shift.tick() }
@@ -42,4 +43,25 @@ test "two jams cost nothing only if the later, nearer one is mended first" {
 
   run(edit shift, 30)
   expect (shift.line.idle == 0) == is_free
+}
+
+// These two shifts are the same until the repair, so a charge that's never moved can't suit both.
+test "a jam that held the filler up keeps its charge, whether or not the filler catches up" {
+  (labeler_speed, ticks_behind, packed) =
+    each((Speed.slow, 0, (178, 178)), (:brisk, 62, (246, 249)))
+  var shift = Scenario.slow_machine.open(), spared = Scenario.slow_machine.open()
+  shift.follow(:jam(:capper))
+  shift.follow(:send_mechanic(:capper))
+  run(edit shift, 11)
+  run(edit spared, 11)
+  jam = shift.stoppages[0].jam
+  expect not shift.line.may_yet_charge(jam) and shift.line.charged(jam) == 97
+
+  shift.follow(:set_speed(:labeler, labeler_speed))
+  spared.follow(:set_speed(:labeler, labeler_speed))
+  run(edit shift, 149)
+  run(edit spared, 149)
+  expect shift.line.idle - spared.line.idle == ticks_behind
+  expect (shift.line.packed, spared.line.packed) == packed
+  expect shift.line.charged(jam) == 97 and outcome(shift.line, shift.stoppages[0]) == :costly
 }
