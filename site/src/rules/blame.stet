@@ -35,6 +35,24 @@ pub spec fn charges_one_tick(before: Line, after: Line) -> Bool {
     }
 }
 
+// A jam lasts for just the ticks in which it's in its machine, with no bottle left to finish.
+pub spec fn times_each_jam(before: Line, after: Line) -> Bool {
+  every jam: Cause {
+    machine = before.machine(jam.station)
+    is_down = jam.is_jam() and machine.jam == jam.jam and not is_busy(machine)
+    after.downtime(jam) == before.downtime(jam) + (if is_down { 1 } else { 0 })
+  }
+}
+
+// Each tick that a jam stops the rinser leaves one step of gap, which rides toward the filler. It
+// leaves none while the rinser has no room to put a bottle down anyway.
+pub spec fn leaves_a_gap(before: Line, after: Line) -> Bool {
+  rinser = before.machines[0]
+  could_go_on = is_finished(rinser) and not after.conveyors[0].is_full()
+  mark = Cause { station: :rinser, jam: if could_go_on { rinser.jam } else { none } }
+  after.conveyors[0].marks == before.conveyors[0].marks[1..] + [mark]
+}
+
 // From upstream, a jam has reached the filler when the bottles have run out, and it's that jam's
 // gap that has arrived. From downstream, it's when every conveyor between the two is full.
 pub spec fn has_reached_filler(line: Line, jam: Cause) -> Bool {
@@ -102,8 +120,8 @@ pub spec fn charges_the_right_jam(before: Line, after: Line) -> Bool {
   }
 }
 
-// The queue from the filler ends at this machine, which has already spent longer on its bottle than
-// any of those that are waiting for it spent on theirs. So it's running at under 60 a minute.
+// The queue from the filler ends at this machine, which is running at under 60 a minute, and is
+// slower than all of those that are waiting for it.
 pub spec fn is_holding_queue_back(line: Line, at: Int) -> Bool {
   require 2 <= at < 5
 

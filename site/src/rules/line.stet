@@ -132,6 +132,8 @@ pub fn Line.may_yet_charge(self, jam: Cause) -> Bool {
 
 pub fn Line.tick(edit self) {
   claim blame.charges_one_tick(old self, self)
+  claim blame.times_each_jam(old self, self)
+  claim if is_in_step(old self) { blame.leaves_a_gap(old self, self) }
   claim if is_in_step(old self) { blame.charges_the_right_jam(old self, self) }
   claim if is_in_step(old self) { blame.only_calls_slow_machines_slow(old self, self) }
 
@@ -156,6 +158,7 @@ pub fn Line.tick(edit self) {
   @close_tick()
   proof if is_in_step(old self) {
     motion.blame_follows_the_queue(old self, run)
+    motion.rinser_marks_its_belt(old self, run, self)
     motion.stays_in_step(old self, run, self)
   }
 }
@@ -181,7 +184,7 @@ fn Line.run_machines(edit self) {
     invariant @worked
       == old @worked + (if at <= 1 and @machines[1].activity == :working { 1 } else { 0 })
     invariant @conveyors[0].marks == old @conveyors[0].marks
-    invariant @rinser_kept_up == old @rinser_kept_up
+    invariant identical(@downtimes, old @downtimes) and @rinser_kept_up == old @rinser_kept_up
     invariant every other in 0..5 { @machines[other].jam == (old @machines)[other].jam }
 
     spec from = self

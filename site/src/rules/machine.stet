@@ -86,6 +86,9 @@ pub fn Machine.mark(self) -> Cause {
 // Runs one tick. `shortage` says why there's no bottle to take, and `blockage` why there's no room
 // to put one down. A jam is blamed only if the machine could otherwise have gone on.
 pub fn Machine.run(edit self, shortage: Cause?, blockage: Cause?) -> Exchange {
+  // A bottle takes the time that the machine was set to when it was taken.
+  claim @cycle == if result.took { @speed.cycle } else { old @cycle }
+
   if 0 < @progress < @cycle {
     @progress += 1
     @activity = :working

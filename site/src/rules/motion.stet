@@ -1,7 +1,7 @@
 // How the line moves in a tick, and what follows from that about the blame. It's all for the
 // prover. The lemmas see the line `before` a tick, when its machines have `run`, and `after` its
 // belts move.
-import ./blame { is_busy, is_finished, queue_reaches, stops_queue }
+import ./blame { is_busy, is_finished }
 import ./conveyor { Bottle, Conveyor, bottle_width, is_just_ahead }
 import ./line { Line }
 import ./machine { Activity, Machine }
@@ -270,6 +270,13 @@ proof fn full_belt_has_bottle_ready(belt: Conveyor, machine: Machine) {
   claim belt.has_bottle_ready()
 
   prove belt.bottles[conveyor.capacity - 1].position >= bottle_width
+}
+
+pub proof fn rinser_marks_its_belt(before: Line, run: Line, after: Line) {
+  require is_in_step(before), have_machines_run(before, run), have_belts_moved(run, after)
+  claim blame.leaves_a_gap(before, after)
+
+  prove has_had_turn(before, run, 0), has_had_turn(before, run, 1), has_traded(before, run, 0)
 }
 
 pub proof fn blame_follows_the_queue(before: Line, run: Line) {

@@ -55,6 +55,10 @@ pub type Shift {
 
 // The same seed and the same orders always make the same shift.
 pub fn Shift.new(seed: Int) -> Shift {
+  claim result.line.ticks() == 0
+    and result.line.charges.is_empty()
+    and result.line.downtimes.is_empty()
+
   Shift { wear: Station.all.map(station => Wear(seed, Int(station))) }
 }
 
@@ -83,6 +87,8 @@ fn Shift.jam(edit self, station: Station) {
 
 pub fn Shift.tick(edit self) {
   claim blame.charges_one_tick(old @line, @line)
+  claim blame.times_each_jam(old @line, @line)
+  claim blame.leaves_a_gap(old @line, @line)
   claim blame.charges_the_right_jam(old @line, @line)
   claim blame.only_calls_slow_machines_slow(old @line, @line)
 
