@@ -158,7 +158,6 @@ pub fn Line.tick(edit self) {
   @close_tick()
   proof if is_in_step(old self) {
     motion.blame_follows_the_queue(old self, run)
-    motion.rinser_marks_its_belt(old self, run, self)
     motion.stays_in_step(old self, run, self)
   }
 }

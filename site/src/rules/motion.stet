@@ -268,15 +268,6 @@ proof fn keeps_clearing(before: Line, run: Line, after: Line, at: Int) {
 proof fn full_belt_has_bottle_ready(belt: Conveyor, machine: Machine) {
   require is_clearing(belt, machine), is_finished(machine), belt.is_full()
   claim belt.has_bottle_ready()
-
-  prove belt.bottles[conveyor.capacity - 1].position >= bottle_width
-}
-
-pub proof fn rinser_marks_its_belt(before: Line, run: Line, after: Line) {
-  require is_in_step(before), have_machines_run(before, run), have_belts_moved(run, after)
-  claim blame.leaves_a_gap(before, after)
-
-  prove has_had_turn(before, run, 0), has_had_turn(before, run, 1), has_traded(before, run, 0)
 }
 
 pub proof fn blame_follows_the_queue(before: Line, run: Line) {
