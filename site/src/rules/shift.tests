@@ -75,6 +75,17 @@ test "a rinser's jam isn't judged until its gap has crossed the conveyor" {
   expect outcome(shift.line, shift.stoppages[0]) == verdict
 }
 
+test "a jam that cost nothing is only called absorbed if the filler ran meanwhile" {
+  (is_filler_jammed, verdict) = each((false, Outcome.absorbed), (true, Outcome.hidden))
+  station = each(Station.rinser, :capper, :labeler, :packer)
+  var shift = running_shift()
+  shift.follow(:jam(station))
+  shift.follow(:send_mechanic(station))
+  if is_filler_jammed { shift.follow(:jam(:filler)) }
+  run(edit shift, 300)
+  expect outcome(shift.line, shift.stoppages[0]) == verdict
+}
+
 fn capper_jams_in_an_hour(speed: Speed) -> Int {
   var shift = Shift(1)
   shift.follow(:allow_breakdowns(true))
