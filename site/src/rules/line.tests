@@ -185,6 +185,19 @@ test "a slow machine stops being charged for another's waits when it's sped up, 
   expect culprits(edit line, 1) == [Cause { station: :capper }]
 }
 
+test "a slow machine that's sped up while it's jammed isn't charged for being slow" {
+  var line = running_line()
+  line.set_speed(:capper, :slow)
+  line.set_speed(:packer, :crawl)
+  run(edit line, 400)
+
+  // This makes room after the capper, without letting the packer run dry.
+  _ = stop(edit line, :capper, 60)
+  jam = line.jam(:packer) else panic("it was already jammed")
+  line.set_speed(:packer, :racing)
+  expect culprits(edit line, 2) == [Cause { station: :capper }, jam]
+}
+
 test "a machine that keeps up isn't called slow when the one before it is turned down" {
   var line = running_line()
   line.set_speed(:capper, :racing)
