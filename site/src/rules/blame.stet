@@ -150,3 +150,12 @@ pub spec fn only_calls_slow_machines_slow(before: Line, after: Line) -> Bool {
       and (at == blamed or after.machines[blamed].cycle > before.machines[at].cycle)
   }
 }
+
+// A machine after the filler that's set to 60 a minute or more is never charged for being slow,
+// unless it's still at work on a bottle that it began more slowly.
+pub spec fn spares_machines_that_keep_up(line: Line) -> Bool {
+  cause = line.culprit() else return true
+  if cause.is_jam() or cause.station == :rinser { return true }
+  machine = line.machine(cause.station)
+  machine.speed.per_minute() < 60 or (machine.activity == :working and machine.cycle > rated_cycle)
+}

@@ -274,6 +274,7 @@ pub proof fn blame_follows_the_queue(before: Line, run: Line) {
   require is_in_step(before), have_machines_run(before, run)
   claim blame.charges_the_right_jam(before, run)
   claim blame.only_calls_slow_machines_slow(before, run)
+  claim blame.spares_machines_that_keep_up(run)
 
   prove every at in 1..4 {
     if is_finished(before.machines[at]) and before.conveyors[at].is_full() {

@@ -91,6 +91,7 @@ pub fn Shift.tick(edit self) {
   claim blame.leaves_a_gap(old @line, @line)
   claim blame.charges_the_right_jam(old @line, @line)
   claim blame.only_calls_slow_machines_slow(old @line, @line)
+  claim blame.spares_machines_that_keep_up(@line)
 
   // A jam that the conveyors are still absorbing is charged nothing.
   claim if @line.culprit() is some(cause) and cause.is_jam() {
