@@ -60,9 +60,10 @@ pub fn Machine.set_speed(edit self, speed: Speed) { @speed = speed }
 pub fn Machine.set_jam(edit self, jam: Int?) { @jam = jam }
 
 // Once its queue has backed up to another machine, this sets that one's pace for as long as it's
-// the slower, and has bottles to take. The room that a reject makes doesn't change that.
+// the slower, and has bottles to take. The room that a reject makes doesn't change that. Its
+// setting counts as well as its last bottle, since it takes no new one while it's stopped.
 pub fn Machine.still_paces(self, other: Machine) -> Bool {
-  @cycle > other.cycle and @activity is not :starved(_)
+  min(@cycle, @speed.cycle) > other.cycle and @activity is not :starved(_)
 }
 
 pub fn Machine.set_own_pace(edit self) { @pace_setter = @station }

@@ -44,8 +44,10 @@ spec fn shortage_at(line: Line, at: Int) -> Cause? {
 spec fn has_slower_pace_setter(line: Line, at: Int) -> Bool {
   require 0 <= at < 5
 
-  setter = Int(line.machines[at].pace_setter)
-  setter == at or line.machines[setter].cycle > line.machines[at].cycle
+  machine = line.machines[at]
+  setter = line.machine(machine.pace_setter)
+  Int(machine.pace_setter) == at
+    or (setter.cycle > machine.cycle and setter.speed.cycle > machine.cycle)
 }
 
 spec fn less_taken(bottles: [Bottle], taker: Machine) -> [Bottle] {
