@@ -46,3 +46,17 @@ test "a jam in a filler that's blocked anyway costs nothing, but isn't called ab
   expect tab.texts(css(".cost")) == ["Idle anyway", "16.0 so far"]
   expect tab.is_visible("0 of 2 absorbed by the conveyors")
 }
+
+test "a jam that only outlasts its slack because the filler has stopped isn't called absorbed"
+    with test_tabs {
+  tab = open_clean_line()
+  tab.click("Jam the capper")
+  play(tab, 12)
+  tab.click("Jam the rinser")
+  expect text(tab, ".rinser .reason").starts_with("14 s of slack")
+  play(tab, 30)
+  tab.click("Send mechanic to the rinser")
+  play(tab, 20)
+  expect tab.texts(css(".stoppages td"))[..4] == ["Rinser", "0:42", "40.5 s", "Idle anyway"]
+  expect tab.is_visible("0 of 2 absorbed by the conveyors")
+}
