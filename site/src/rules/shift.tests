@@ -86,6 +86,56 @@ test "a jam that cost nothing is only called absorbed if the filler ran meanwhil
   expect outcome(shift.line, shift.stoppages[0]) == verdict
 }
 
+type Tick = Int where 0 <= it < 600
+data Trouble { speed: Speed, jams_at: Tick, lasts: Tick }
+
+// What a jam that has just begun would cost with every other jam mended.
+fn cost_alone(take line: Line, jam: Cause, lasts: Int) -> Int {
+  for station in Station.all {
+    if station != jam.station { line.mend(station) }
+  }
+
+  for _ in 0..lasts { line.tick() }
+  line.mend(jam.station)
+  while line.may_yet_charge(jam) { line.tick() }
+  line.charged(jam)
+}
+
+test "a free jam is called absorbed just when the filler ran, and it would have been free alone" (
+  troubles: [Trouble; 5],
+) {
+  set_time_limit(120s)
+  var shift = running_shift(), costs_alone = List<Int>(), ran_during = Set<Cause>()
+  for at, station in Station.all { shift.follow(:set_speed(station, troubles[at].speed)) }
+  for tick in 0..1300 {
+    for at, station in Station.all {
+      trouble = troubles[at]
+      if tick == trouble.jams_at {
+        shift.follow(:jam(station))
+        jam = Cause { station, jam: shift.line.jam_count }
+        costs_alone.push(cost_alone(shift.line, jam, trouble.lasts))
+      }
+
+      if tick == trouble.jams_at + trouble.lasts { shift.line.mend(station) }
+    }
+
+    // A new mechanic never finishes a repair, so each jam lasts as long as was drawn.
+    shift.mechanic = Mechanic(:filler)
+    shift.tick()
+    if shift.line.culprit() is not none { continue }
+    for jam in shift.line.machines.filter_map(machine => machine.broken_by()) {
+      ran_during.add(jam)
+    }
+  }
+
+  for at, stoppage in shift.stoppages {
+    is_absorbed = costs_alone[at] == 0 and ran_during.has(stoppage.jam)
+    if_free = if is_absorbed { Outcome.absorbed } else { Outcome.hidden }
+    expect outcome(shift.line, stoppage)
+      == if shift.line.charged(stoppage.jam) > 0 { :costly } else { if_free }
+  }
+}
+
 fn capper_jams_in_an_hour(speed: Speed) -> Int {
   var shift = Shift(1)
   shift.follow(:allow_breakdowns(true))
