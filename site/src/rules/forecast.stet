@@ -3,7 +3,7 @@ import ./conveyor
 import ./line { Line }
 import ./plant { Station, ticks_per_second }
 
-const horizon = 120 * ticks_per_second
+pub const horizon = 120 * ticks_per_second
 
 // The ticks left in which to mend a jam at this machine before it costs any output, if it were the
 // only jam. It's none if the filler wouldn't feel it for two minutes.

@@ -47,6 +47,11 @@ pub fn Machine.held(self) -> Int {
   if @progress > 0 { 1 } else { 0 }
 }
 
+// The ticks of work that the bottle in hand still needs.
+pub fn Machine.ticks_to_finish(self) -> Int {
+  if @progress > 0 { @cycle - @progress } else { 0 }
+}
+
 // A jam stops the hand-over, so it bites once the bottle in hand is finished.
 pub fn Machine.is_broken(self) -> Bool { @jam is not none and @activity != :working }
 

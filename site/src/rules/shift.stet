@@ -1,5 +1,6 @@
 // A shift on the line: the supervisor's orders, the mechanic, and the jams as they happen.
 import ./blame
+import ./forecast { ticks_of_grace }
 import ./history { History }
 import ./lamp { Lamp, State }
 import ./line { Line }
@@ -17,8 +18,12 @@ pub type Order =
 pub data Stoppage {
   jam: Cause,
   began: Int,
+  // The ticks of downtime that the conveyors could absorb when it began, if it were the only jam.
+  slack: Int,
   // Whether the filler did any work while this had its machine broken.
   has_filler_run: Bool = false,
+  // Whether the filler stood idle before this was over, which stretches the slack.
+  has_filler_stood: Bool = false,
 }
 
 // How a stoppage has turned out. It's `closing_in` if it has been mended, but its gap is still on
@@ -82,7 +87,9 @@ pub fn Shift.follow(edit self, order: Order) {
 
 fn Shift.jam(edit self, station: Station) {
   jam = @line.jam(station) else return
-  @stoppages.push(Stoppage { jam, began: @line.ticks() })
+  grace = ticks_of_grace(@line, station) else forecast.horizon
+  slack = grace - @line.machine(station).ticks_to_finish()
+  @stoppages.push(Stoppage { jam, began: @line.ticks(), slack })
 }
 
 pub fn Shift.tick(edit self) {
@@ -111,9 +118,11 @@ fn Shift.watch_line(edit self) {
     @past_states[at].record(last_tick, @lamps[at].state)
   }
 
-  match @line.culprit() {
-    some(cause) => @past_culprits.record(last_tick, cause.station)
-    none => @note_filler_running()
+  if @line.culprit() is some(cause) {
+    @past_culprits.record(last_tick, cause.station)
+    @note_filler_standing()
+  } else {
+    @note_filler_running()
   }
 }
 
@@ -123,6 +132,12 @@ fn Shift.note_filler_running(edit self) {
     entry =
       @stoppages.find_last_where(stoppage => stoppage.jam == jam) else panic("every jam is logged")
     @stoppages[entry].has_filler_run = true
+  }
+}
+
+fn Shift.note_filler_standing(edit self) {
+  for edit stoppage in @stoppages {
+    if @line.may_yet_charge(stoppage.jam) { stoppage.has_filler_stood = true }
   }
 }
 
@@ -146,5 +161,6 @@ pub fn outcome(line: Line, stoppage: Stoppage) -> Outcome {
   if line.machine(jam.station).jam == jam.jam { return :ongoing }
   if line.charged(jam) != 0 { return :costly }
   if line.may_yet_charge(jam) { return :closing_in }
-  if stoppage.has_filler_run { :absorbed } else { :hidden }
+  was_sheltered = stoppage.has_filler_stood and line.downtime(jam) > stoppage.slack
+  if stoppage.has_filler_run and not was_sheltered { :absorbed } else { :hidden }
 }

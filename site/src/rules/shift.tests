@@ -59,7 +59,8 @@ test "jamming a machine twice makes one stoppage" {
   var shift = running_shift()
   shift.follow(:jam(:capper))
   shift.follow(:jam(:capper))
-  expect shift.stoppages == [Stoppage { jam: Cause { station: :capper, jam: 1 }, began: 600 }]
+  expect shift.stoppages
+    == [Stoppage { jam: Cause { station: :capper, jam: 1 }, began: 600, slack: 140 }]
 }
 
 test "a rinser's jam isn't judged until its gap has crossed the conveyor" {
@@ -83,6 +84,41 @@ test "a jam that cost nothing is only called absorbed if the filler ran meanwhil
   shift.follow(:send_mechanic(station))
   if is_filler_jammed { shift.follow(:jam(:filler)) }
   run(edit shift, 300)
+  expect outcome(shift.line, shift.stoppages[0]) == verdict
+}
+
+test "a gap that's too long isn't absorbed just because the filler is jammed as it arrives" {
+  var shift = running_shift()
+  shift.follow(:jam(:rinser))
+  run(edit shift, 60)
+  shift.follow(:send_mechanic(:rinser))
+  run(edit shift, 110)
+  expect outcome(shift.line, shift.stoppages[0]) == :closing_in
+  shift.follow(:jam(:filler))
+  run(edit shift, 60)
+  expect outcome(shift.line, shift.stoppages[0]) == :hidden
+}
+
+test "turning the filler down lets the conveyors absorb a longer jam" {
+  var shift = running_shift()
+  shift.follow(:jam(:capper))
+  shift.follow(:set_speed(:filler, :crawl))
+  run(edit shift, 100)
+  shift.follow(:send_mechanic(:capper))
+  run(edit shift, 110)
+  stoppage = shift.stoppages[0]
+  expect shift.line.downtime(stoppage.jam) == 205 and outcome(shift.line, stoppage) == :absorbed
+}
+
+test "beside a slow machine, a jam that uses all of its slack is still absorbed" {
+  (ticks_over, verdict) = each((0, Outcome.absorbed), (1, Outcome.costly))
+  var shift = running_shift()
+  shift.follow(:set_speed(:capper, :slow))
+  run(edit shift, 600 + each(0..15))
+  shift.follow(:jam(:labeler))
+  stoppage = shift.stoppages[0]
+  while shift.line.downtime(stoppage.jam) < stoppage.slack + ticks_over { shift.tick() }
+  shift.line.mend(:labeler)
   expect outcome(shift.line, shift.stoppages[0]) == verdict
 }
 
