@@ -44,3 +44,18 @@ test "the countdown turns red just when the mechanic can no longer be in time" {
   play(tab, 25)
   expect text(tab, ".sum.idle").starts_with("{lost} s filler idle")
 }
+
+test "the time for a fix includes the bottle that the machine has to finish first" {
+  tab = open_clean_line()
+  tab.click("Send mechanic to the capper")
+  play(tab, 10)
+  tab.type("Capper speed", "0")
+  play(tab, 13)
+
+  // The capper is halfway through a bottle that takes 2 s, and its repair takes 8 s.
+  tab.click("Jam the capper")
+  (countdown, warnings) = (text(tab, ".capper .reason"), tab.count(css(".late")))
+  play(tab, 10)
+  expect text(tab, ".cost") == "1.0 bottles"
+  expect (countdown, warnings) == ("8 s of slack · fix takes 9 s", 1)
+}
