@@ -48,7 +48,7 @@ pub view MachineCard(shift: Shift, station: Station) {
 // The race between the conveyors and the mechanic.
 view Countdown(shift: Shift, station: Station) {
   live grace = ticks_of_grace(session.recent_line, station)
-  live repair = shift.mechanic.ticks_to_mend(station)
+  live repair = shift.ticks_to_mend(station)
 
   <span class.late={@grace is some(ticks) and ticks < @repair}>
     match @grace {

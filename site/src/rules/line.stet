@@ -28,6 +28,7 @@ pub type Line {
   claim every at in 0..5 { Int(@machines[at].station) == at }
   claim every mark in @conveyors[0].marks { mark.station == :rinser }
   claim @machines[0].activity is not :starved(_)
+  claim every at in 0..5 { (@machines[at].jam else @jam_count) <= @jam_count }
   // Bottles fed in always equal those packed, rejected and still on the line.
   claim @fed == @packed + rejects(@machines) + bottles_in(@machines, @conveyors)
   // The filler's idle ticks are all charged, and its other ticks all went into bottles.
@@ -141,6 +142,15 @@ pub fn Line.tick(edit self) {
   // Time alone neither starts a jam nor ends one.
   claim @jam_count == old @jam_count
   claim every at in 0..5 { @machines[at].jam == (old @machines)[at].jam }
+
+  // A machine with a jam finishes its bottle, and then stands broken.
+  claim every at in 0..5 {
+    (was, now) = ((old @machines)[at], @machines[at])
+    if was.jam is not none {
+      now.ticks_to_finish() == max(was.ticks_to_finish() - 1, 0)
+        and now.is_broken() == (was.ticks_to_finish() == 0)
+    }
+  }
 
   // A jam that the conveyors are still absorbing is charged nothing.
   claim if @culprit() is some(cause) and cause.is_jam() {

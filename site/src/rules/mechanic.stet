@@ -14,6 +14,9 @@ pub type Mechanic {
   // The ticks that she has put into each machine's repair, which aren't lost if she's called away.
   work_done: [Int; 5] = [0; 5],
 }
+  claim every station: Station {
+    @work_done[Int(station)] < station.repair_seconds * ticks_per_second
+  }
 
 fn position_of(station: Station) -> Int { Int(station) * paces_between_machines }
 
@@ -52,9 +55,11 @@ pub fn Mechanic.tick(edit self, edit line: Line) {
   if not @has_arrived() {
     @position += @heading()
   } else if @is_mending(line) {
-    @work_done[Int(@post)] += 1
-    if @work_left(@post) > 0 { return }
-    @work_done[Int(@post)] = 0
-    line.mend(@post)
+    if @work_left(@post) > 1 {
+      @work_done[Int(@post)] += 1
+    } else {
+      @work_done[Int(@post)] = 0
+      line.mend(@post)
+    }
   }
 }

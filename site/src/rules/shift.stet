@@ -99,6 +99,7 @@ pub fn Shift.tick(edit self) {
   claim blame.charges_the_right_jam(old @line, @line)
   claim blame.only_calls_slow_machines_slow(old @line, @line)
   claim blame.spares_machines_that_keep_up(@line)
+  claim mends_on_time(old self, self)
 
   // A jam that the conveyors are still absorbing is charged nothing.
   claim if @line.culprit() is some(cause) and cause.is_jam() {
@@ -145,6 +146,19 @@ fn Shift.wear_machines(edit self) {
   for at, station in Station.all {
     if @wear[at].gives_out(@line.machine(station)) { @jam(station) }
   }
+}
+
+pub fn Shift.ticks_to_mend(self, station: Station) -> Int { @mechanic.ticks_to_mend(station) }
+
+// The time that's given for the jam at the mechanic's post runs down tick by tick, and the jam goes
+// just when it runs out.
+spec fn mends_on_time(before: Shift, after: Shift) -> Bool {
+  post = before.mechanic.post
+  jam = before.line.machine(post).jam else return true
+  left = if after.line.machine(post).jam == jam { after.ticks_to_mend(post) } else { 0 }
+  left == before.ticks_to_mend(post) - 1
+    and after.ticks_to_mend(post) > 0
+    and after.mechanic.post == post
 }
 
 // What the filler is idle for, or keeps waiting for between its bottles.

@@ -17,7 +17,7 @@ test "a jam stays until the mechanic has walked there and mended it" {
   expect is_jammed(shift, :packer)
 
   // It's 7.5 s from the filler to the packer, which takes 15 s to mend.
-  expect shift.mechanic.ticks_to_mend(:packer) == 225
+  expect shift.ticks_to_mend(:packer) == 225
   shift.follow(:send_mechanic(:packer))
   run(edit shift, 224)
   expect is_jammed(shift, :packer)
