@@ -24,6 +24,8 @@ pub fn Mechanic.new(post: Station) -> Mechanic { Mechanic { post, position: posi
 
 pub fn Mechanic.send_to(edit self, station: Station) { @post = station }
 
+fn Mechanic.paces_to(self, station: Station) -> Int { (position_of(station) - @position).abs() }
+
 pub fn Mechanic.has_arrived(self) -> Bool { @position == position_of(@post) }
 
 // This is 1 while she walks toward the packer, -1 toward the rinser, and 0 once she has arrived.
@@ -37,9 +39,10 @@ pub fn Mechanic.work_left(self, station: Station) -> Int {
   station.repair_seconds * ticks_per_second - @work_done[Int(station)]
 }
 
-// The ticks that she'd need to get to a broken machine and mend it, if she set off now.
-pub fn Mechanic.ticks_to_mend(self, station: Station) -> Int {
-  (position_of(station) - @position).abs() + @work_left(station)
+// The ticks that she'd need to get to a jammed machine and mend it, if she set off now. She can't
+// start until it has finished its bottle.
+pub fn Mechanic.ticks_to_mend(self, line: Line, station: Station) -> Int {
+  max(@paces_to(station), line.machine(station).ticks_to_finish()) + @work_left(station)
 }
 
 pub fn Mechanic.tick(edit self, edit line: Line) {
@@ -47,6 +50,15 @@ pub fn Mechanic.tick(edit self, edit line: Line) {
   claim every station: Station {
     @position == position_of(station)
       or line.machine(station).jam == (old line).machine(station).jam
+  }
+
+  // She takes a pace toward her post, or else puts a tick into its repair, which the last ends.
+  claim @post == old @post and @paces_to(@post) == max(old @paces_to(@post) - 1, 0)
+  spec work = old @work_left(@post) - (if old @is_mending(line) { 1 } else { 0 })
+  claim if work == 0 {
+    line.machine(@post).jam is none
+  } else {
+    @work_left(@post) == work and line.machine(@post).jam == (old line).machine(@post).jam
   }
 
   claim blame.is_same_moment(old line, line) and blame.leaves_old_jams_alone(old line, line)

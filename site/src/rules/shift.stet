@@ -142,13 +142,26 @@ fn Shift.note_filler_standing(edit self) {
   }
 }
 
+spec fn only_adds_jams(before: Line, after: Line) -> Bool {
+  after.jam_count >= before.jam_count and every at in 0..5 {
+    (was, now) = (before.machines[at].jam, after.machines[at].jam)
+    now == was or (was is none and now is some(number) and number > before.jam_count)
+  }
+}
+
 fn Shift.wear_machines(edit self) {
+  claim identical(@mechanic, old @mechanic) and only_adds_jams(old @line, @line)
+
   for at, station in Station.all {
+    invariant only_adds_jams(old @line, @line)
+
     if @wear[at].gives_out(@line.machine(station)) { @jam(station) }
   }
 }
 
-pub fn Shift.ticks_to_mend(self, station: Station) -> Int { @mechanic.ticks_to_mend(station) }
+pub fn Shift.ticks_to_mend(self, station: Station) -> Int {
+  @mechanic.ticks_to_mend(@line, station)
+}
 
 // The time that's given for the jam at the mechanic's post runs down tick by tick, and the jam goes
 // just when it runs out.
