@@ -1,4 +1,4 @@
-import test_tabs { css }
+import test_tabs { css, wait }
 import ../helpers { open_clean_line, play, text }
 
 with test_tabs
@@ -58,4 +58,17 @@ test "the time for a fix includes the bottle that the machine has to finish firs
   play(tab, 10)
   expect text(tab, ".cost") == "1.0 bottles"
   expect (countdown, warnings) == ("8 s of slack · fix takes 9 s", 1)
+}
+
+test "the countdown stays red between whole seconds" {
+  tab = open_clean_line()
+  tab.click("Jam the rinser")
+  play(tab, 4)
+  tab.click("Send mechanic to the rinser")
+  expect tab.count(css(".late")) == 1
+  tab.set_frame_rate(10)
+  tab.click("1×")
+  tab.click("Play")
+  wait(850ms)
+  expect tab.count(css(".late")) == 1
 }
