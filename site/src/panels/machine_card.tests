@@ -72,3 +72,30 @@ test "the countdown stays red between whole seconds" {
   wait(850ms)
   expect tab.count(css(".late")) == 1
 }
+
+test "frame by frame at any rate, the countdown is red just if the jam will cost something" {
+  set_time_limit(120s)
+  (rate, frame_rate) = each(("1×", 4), ("4×", 10), ("16×", 25))
+  tab = open_clean_line()
+  tab.click("Jam the capper")
+  play(tab, 3)
+
+  // She has half a second in hand now, so these delays fall on both sides of being too late.
+  tab.set_frame_rate(20)
+  tab.click("1×")
+  tab.click("Play")
+  wait(each(320ms, 620ms, 720ms, 1220ms))
+  var warnings = Set.of([tab.count(css(".late"))])
+  tab.click("Send mechanic to the capper")
+  tab.set_frame_rate(frame_rate)
+  tab.click(rate)
+  for _ in 0..6 {
+    warnings.add(tab.count(css(".late")))
+    wait(1s / frame_rate)
+  }
+
+  tab.set_frame_rate(4)
+  tab.click("16×")
+  wait(1s)
+  expect warnings == Set.of([if text(tab, ".cost") == "Absorbed" { 0 } else { 1 }])
+}
