@@ -19,9 +19,9 @@ pub var time_scale = 1
 // How much of the next tick has gone by, from 0 to 1, so that things can be drawn between ticks.
 pub var tick_fraction = 0.0
 
-// The line as it stood at the last order or whole second. Forecasts start from here, since they're
-// too much work to make afresh in every tick.
-pub var recent_line = @shift.line
+// The shift as it stood at the last order or pause, or within a tenth of a real second. Forecasts
+// start from here, since they're too much work to make afresh in every frame.
+pub var recent_shift = @shift
 
 task keep_time {
   run while @is_playing and not @shows_help
@@ -43,7 +43,7 @@ task keep_time {
 
 fn tick() {
   @shift.tick()
-  if @shift.line.ticks() % ticks_per_second == 0 { @recent_line = @shift.line }
+  if @shift.line.ticks() % @time_scale == 0 or @is_over { @recent_shift = @shift }
   if @is_over { finish() }
 }
 
@@ -61,7 +61,7 @@ pub fn show_report(is_shown: Bool) { @shows_report = is_shown }
 pub fn start(chosen: Scenario) {
   @scenario = chosen
   @shift = chosen.open()
-  @recent_line = @shift.line
+  @recent_shift = @shift
   @is_playing = not chosen.opens_paused
   @shows_report = false
   @time_scale = 1
@@ -73,9 +73,12 @@ pub fn start_over() { start(@scenario) }
 pub fn give(order: Order) {
   if @is_over { return }
   @shift.follow(order)
-  @recent_line = @shift.line
+  @recent_shift = @shift
 }
 
-pub fn play_or_pause() { @is_playing = not @is_playing and not @is_over }
+pub fn play_or_pause() {
+  @is_playing = not @is_playing and not @is_over
+  @recent_shift = @shift
+}
 
 pub fn set_time_scale(scale: Int) { @time_scale = scale }

@@ -15,7 +15,7 @@ pub view MachineCard(shift: Shift, station: Station) {
     <h2><span>{station.title}</span><strong class="state">{@state.title}</strong></h2>
     <p class="reason">
       if @is_jammed {
-        <Countdown shift={shift} station={station}/>
+        <Countdown shift={session.recent_shift} station={station}/>
       } else {
         {reason(shift, station)}
       }
@@ -47,7 +47,7 @@ pub view MachineCard(shift: Shift, station: Station) {
 
 // The race between the conveyors and the mechanic.
 view Countdown(shift: Shift, station: Station) {
-  live grace = ticks_of_grace(session.recent_line, station)
+  live grace = ticks_of_grace(shift.line, station)
   live repair = shift.ticks_to_mend(station)
 
   <span class.late={@grace is some(ticks) and ticks < @repair}>
