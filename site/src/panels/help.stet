@@ -28,7 +28,8 @@ pub view Help(on.close) {
     <p>
       <b>"A charge is final. "</b>
       "Beside a slow machine, the filler may make up a stoppage later. The jam keeps its charge, and "
-      "the slow machine is charged that much less."
+      "the slow machine is charged that much less. So speed that one up first, even if jams rank "
+      "above it."
     </p>
     <p>
       <b>"There's one mechanic. "</b>

@@ -1,4 +1,5 @@
 // Each scenario has to do what its brief says.
+import ./losses
 import ./plant { Cause, Speed, Station }
 import ./shift { outcome }
 
@@ -64,4 +65,36 @@ test "a jam that held the filler up keeps its charge, whether or not the filler 
   expect shift.line.idle - spared.line.idle == ticks_behind
   expect (shift.line.packed, spared.line.packed) == packed
   expect shift.line.charged(jam) == 97 and outcome(shift.line, shift.stoppages[0]) == :costly
+}
+
+// These two tests keep the figures in README.md's open questions true. They record what's charged
+// today, and will change with the owner's answers.
+test "beside a slow machine, jams that cost no packed bottle can lead the chart" {
+  var shift = Scenario.slow_machine.open(), spared = Scenario.slow_machine.open()
+  shift.follow(:send_mechanic(:capper))
+  for _ in 0..20 {
+    shift.follow(:jam(:capper))
+    run(edit shift, 30)
+  }
+
+  run(edit spared, 600)
+  expect (shift.line.packed, spared.line.packed) == (469, 469)
+  expect losses.ranked(shift.line)[..2]
+      .map(loss => (loss.source.station, loss.source.kind, loss.tenths))
+    == [(:capper, :jams, 1484), (:labeler, :pace, 564)]
+}
+
+test "a slow machine is charged for the slack that an absorbed jam used up" {
+  var spared = Scenario.clean_line.open()
+  spared.follow(:set_speed(:packer, :easy))
+  spared.follow(:send_mechanic(:packer))
+  var shift = copy spared
+  shift.follow(:jam(:packer))
+  run(edit shift, 570)
+  run(edit spared, 570)
+  expect outcome(shift.line, shift.stoppages[0]) == :absorbed
+  expect (shift.line.packed, spared.line.packed) == (466, 484)
+
+  pace = Cause { station: :packer }
+  expect shift.line.charged(pace) - spared.line.charged(pace) == 193
 }
