@@ -239,6 +239,8 @@ proof fn mark_stays_supplied(before: Line, run: Line, after: Line, mark: Int) {
   if before.conveyors[0].bottles.find_where(bottle => is_just_ahead(bottle, mark + 1, rated_cycle))
       is some(found) {
     place = if has_taken(run.machines[1]) { found - 1 } else { found }
+
+    // The filler took that bottle, or else it or the one ahead of it is now by the mark.
     prove place < 0
       or is_just_ahead(bottles[place], mark, rated_cycle)
       or (place > 0 and is_just_ahead(bottles[place - 1], mark, rated_cycle))
