@@ -67,9 +67,7 @@ test "a jam that held the filler up keeps its charge, whether or not the filler 
   expect shift.line.charged(jam) == 97 and outcome(shift.line, shift.stoppages[0]) == :costly
 }
 
-// These two tests keep the figures in README.md's open questions true. They record what's charged
-// today, and will change with the owner's answers.
-test "beside a slow machine, jams that cost no packed bottle can lead the chart" {
+test "jams that never leave a slow machine short of work don't put the wrong machine first" {
   var shift = Scenario.slow_machine.open(), spared = Scenario.slow_machine.open()
   shift.follow(:send_mechanic(:capper))
   for _ in 0..20 {
@@ -79,11 +77,13 @@ test "beside a slow machine, jams that cost no packed bottle can lead the chart"
 
   run(edit spared, 600)
   expect (shift.line.packed, spared.line.packed) == (469, 469)
-  expect losses.ranked(shift.line)[..2]
-      .map(loss => (loss.source.station, loss.source.kind, loss.tenths))
-    == [(:capper, :jams, 1484), (:labeler, :pace, 564)]
+  chart =
+    losses.ranked(shift.line).map(loss => (loss.source.station, loss.source.kind, loss.tenths))
+  expect chart[0] == (:labeler, :pace, 2048)
+  expect shift.stoppages.size == 20 and chart.all(row => row.1 != :jams)
 }
 
+// README.md quotes these figures.
 test "a slow machine is charged for the slack that an absorbed jam used up" {
   var spared = Scenario.clean_line.open()
   spared.follow(:set_speed(:packer, :easy))
