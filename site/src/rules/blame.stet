@@ -2,7 +2,7 @@
 // compares the line before and after a tick or an order.
 import ./line { Line }
 import ./machine { Machine }
-import ./plant { Cause, rated_cycle, ticks_per_second }
+import ./plant { Cause, Station, rated_cycle, ticks_per_second }
 
 // No bottle has moved and nothing has been entered in the books. Only speeds and jams may differ.
 pub spec fn is_same_moment(before: Line, after: Line) -> Bool {
@@ -113,10 +113,55 @@ pub spec fn holds_filler_up(line: Line, jam: Cause) -> Bool {
   jam.station == :rinser or supply.has_bottle_ready() or (at > 1 and supply.marks[0].is_jam())
 }
 
-// A jam is charged for every tick in which it holds the filler up, and for no other.
+// It has the lowest speed setting, which is below the filler's. Of equals, it's the first.
+spec fn is_bottleneck(line: Line, station: Station) -> Bool {
+  setting = line.machine(station).speed.per_minute()
+  setting < line.machine(:filler).speed.per_minute() and every at in 0..5 {
+    other = line.machines[at].speed.per_minute()
+    if at < Int(station) { setting < other } else { setting <= other }
+  }
+}
+
+// Between the jam (or the filler) and this machine further on, there are more bottles than it gets
+// through in six seconds for each conveyor.
+spec fn has_bottles_to_spare(line: Line, station: Station, jam: Cause) -> Bool {
+  (from, to) = (max(Int(jam.station), 1), Int(station))
+  in_six_seconds = line.machine(station).speed.per_minute() / 10
+  from < to
+    and line.conveyors[from..to].sum(belt => belt.bottles.size) > in_six_seconds * (to - from)
+}
+
+// The bottleneck covers another machine's jam while it's at work on a bottle at its set speed. One
+// after the filler also needs bottles to spare. This is judged on the line as the tick leaves it.
+pub spec fn covers(line: Line, station: Station, jam: Cause) -> Bool {
+  machine = line.machine(station)
+  jam.is_jam()
+    and jam.station != station
+    and is_bottleneck(line, station)
+    and machine.activity == :working
+    and machine.cycle == machine.speed.cycle
+    and (station == :rinser or has_bottles_to_spare(line, station, jam))
+}
+
+// A jam is charged for every tick in which it holds the filler up uncovered, and for no other.
 pub spec fn charges_the_right_jam(before: Line, after: Line) -> Bool {
   every jam: Cause {
-    if jam.is_jam() { (after.culprit() == jam) == holds_filler_up(before, jam) }
+    is_covered = any station: Station { covers(after, station, jam) }
+    if jam.is_jam() {
+      (after.culprit() == jam) == (holds_filler_up(before, jam) and not is_covered)
+    }
+  }
+}
+
+// A jam holds the filler up in this tick, and this machine covers it.
+spec fn is_covering(before: Line, after: Line, station: Station) -> Bool {
+  any jam: Cause { holds_filler_up(before, jam) and covers(after, station, jam) }
+}
+
+// The ticks that a covered jam is let off go to the bottleneck, for being slow.
+pub spec fn charges_the_cover(before: Line, after: Line) -> Bool {
+  every station: Station {
+    if is_covering(before, after, station) { after.culprit() == Cause { station } }
   }
 }
 
@@ -135,10 +180,10 @@ pub spec fn is_holding_queue_back(line: Line, at: Int) -> Bool {
 // The rinser is only charged for being slow if the filler has run out, and it was slow in the six
 // seconds that a bottle takes to cross. A machine after the filler is only charged while it holds
 // the queue back, or is slower still than one before it that does. The filler is never charged for
-// waiting on itself.
+// waiting on itself. The one exception is a bottleneck that's covering a jam.
 pub spec fn only_calls_slow_machines_slow(before: Line, after: Line) -> Bool {
   cause = after.culprit() else return true
-  if cause.is_jam() { return true }
+  if cause.is_jam() or is_covering(before, after, cause.station) { return true }
   if cause.station == :rinser {
     return not before.conveyors[0].has_bottle_ready()
       and before.rinser_kept_up < 6 * ticks_per_second

@@ -136,6 +136,7 @@ pub fn Line.tick(edit self) {
   claim blame.times_each_jam(old self, self)
   claim if is_in_step(old self) { blame.leaves_a_gap(old self, self) }
   claim if is_in_step(old self) { blame.charges_the_right_jam(old self, self) }
+  claim if is_in_step(old self) { blame.charges_the_cover(old self, self) }
   claim if is_in_step(old self) { blame.only_calls_slow_machines_slow(old self, self) }
   claim if is_in_step(old self) { blame.spares_machines_that_keep_up(self) }
 

@@ -297,6 +297,31 @@ test "when the filler catches up after a jam, the slow machine is charged that m
   expect (line.charged(jam) > 0) == has_no_slack
 }
 
+// The slow machine sets the output, so the time that it loses is what a jam really costs. The
+// charge goes by whole bottles, and leaves out those that are in the machines, so it isn't exact.
+test "beside a slow machine, a lone jam is charged the time that it cost that machine, within 3 s" (
+  seconds: Seconds,
+  head_start: u8,
+) {
+  set_time_limit(120s)
+  slow = each(Station.rinser, :capper, :labeler, :packer)
+  var settled = running_line()
+  settled.set_speed(slow, each(Speed.crawl, :slow, :easy))
+  run(edit settled, 400)
+  for _ in 0..head_start { settled.tick() }
+  for station in Station.all {
+    var line = copy settled, ticks_lost = 0
+    jam = line.jam(station) else panic("it wasn't jammed")
+    for tick in 0..(seconds + 30) * 10 {
+      if tick == seconds * 10 { line.mend(station) }
+      line.tick()
+      if line.machine(slow).activity != :working { ticks_lost += 1 }
+    }
+
+    expect (line.charged(jam) - ticks_lost).abs() <= 30
+  }
+}
+
 test "a machine that has always kept up with the filler is never called slow" (
   orders: List<Order>,
 ) {

@@ -97,6 +97,7 @@ pub fn Shift.tick(edit self) {
   claim blame.times_each_jam(old @line, @line)
   claim blame.leaves_a_gap(old @line, @line)
   claim blame.charges_the_right_jam(old @line, @line)
+  claim blame.charges_the_cover(old @line, @line)
   claim blame.only_calls_slow_machines_slow(old @line, @line)
   claim blame.spares_machines_that_keep_up(@line)
   claim mends_on_time(old self, self)
