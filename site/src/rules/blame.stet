@@ -11,6 +11,7 @@ pub spec fn is_same_moment(before: Line, after: Line) -> Bool {
     and (after.worked, after.idle, after.turned_down)
       == (before.worked, before.idle, before.turned_down)
     and (after.fed, after.filled, after.packed) == (before.fed, before.filled, before.packed)
+    and after.covered_by == before.covered_by
     and after.rinser_kept_up == before.rinser_kept_up
     and identical(after.conveyors, before.conveyors)
     and every at in 0..5 { has_same_work(before.machines[at], after.machines[at]) }
@@ -22,6 +23,10 @@ spec fn has_same_work(before: Machine, after: Machine) -> Bool {
     and after.activity == before.activity
     and after.pace_setter == before.pace_setter
     and after.rejected == before.rejected
+}
+
+pub spec fn has_same_speeds(before: Line, after: Line) -> Bool {
+  every at in 0..5 { after.machines[at].speed == before.machines[at].speed }
 }
 
 // One tick has passed. If the filler stood idle, exactly one cause is charged it, and otherwise
@@ -114,7 +119,7 @@ pub spec fn holds_filler_up(line: Line, jam: Cause) -> Bool {
 }
 
 // It has the lowest speed setting, which is below the filler's. Of equals, it's the first.
-spec fn is_bottleneck(line: Line, station: Station) -> Bool {
+pub spec fn is_bottleneck(line: Line, station: Station) -> Bool {
   setting = line.machine(station).speed.per_minute()
   setting < line.machine(:filler).speed.per_minute() and every at in 0..5 {
     other = line.machines[at].speed.per_minute()
@@ -133,7 +138,7 @@ spec fn has_bottles_to_spare(line: Line, station: Station, jam: Cause) -> Bool {
 
 // The bottleneck covers another machine's jam while it's at work on a bottle at its set speed. One
 // after the filler also needs bottles to spare. This is judged on the line as the tick leaves it.
-pub spec fn covers(line: Line, station: Station, jam: Cause) -> Bool {
+spec fn covers(line: Line, station: Station, jam: Cause) -> Bool {
   machine = line.machine(station)
   jam.is_jam()
     and jam.station != station
@@ -141,6 +146,13 @@ pub spec fn covers(line: Line, station: Station, jam: Cause) -> Bool {
     and machine.activity == :working
     and machine.cycle == machine.speed.cycle
     and (station == :rinser or has_bottles_to_spare(line, station, jam))
+}
+
+// It's the machine that covers what has the filler stopped, or none if no machine does.
+pub spec fn names_the_cover(line: Line, cover: Station?) -> Bool {
+  every station: Station {
+    (cover == station) == (line.stopped_by() is some(jam) and covers(line, station, jam))
+  }
 }
 
 // A jam is charged for every tick in which it holds the filler up uncovered, and for no other.
@@ -177,30 +189,38 @@ pub spec fn is_holding_queue_back(line: Line, at: Int) -> Bool {
     and every waiting in 1..at { machine.cycle > line.machines[waiting].cycle }
 }
 
-// The rinser is only charged for being slow if the filler has run out, and it was slow in the six
-// seconds that a bottle takes to cross. A machine after the filler is only charged while it holds
-// the queue back, or is slower still than one before it that does. The filler is never charged for
-// waiting on itself. The one exception is a bottleneck that's covering a jam.
-pub spec fn only_calls_slow_machines_slow(before: Line, after: Line) -> Bool {
-  cause = after.culprit() else return true
-  if cause.is_jam() or is_covering(before, after, cause.station) { return true }
-  if cause.station == :rinser {
+// The rinser slows the filler if that has run out, and it was slow in the six seconds that a bottle
+// takes to cross. A machine after the filler does while it holds the queue back, or is slower still
+// than one before it that does. The filler never waits on itself.
+pub spec fn slows_filler(before: Line, after: Line, station: Station) -> Bool {
+  if station == :rinser {
     return not before.conveyors[0].has_bottle_ready()
       and before.rinser_kept_up < 6 * ticks_per_second
   }
 
-  blamed = Int(cause.station)
+  blamed = Int(station)
   any at in 2..=blamed {
     is_holding_queue_back(before, at)
       and (at == blamed or after.machines[blamed].cycle > before.machines[at].cycle)
   }
 }
 
+// A machine is only charged for being slow while it slows the filler, or is covering a jam.
+pub spec fn only_calls_slow_machines_slow(before: Line, after: Line) -> Bool {
+  cause = after.culprit() else return true
+  cause.is_jam()
+    or slows_filler(before, after, cause.station)
+    or is_covering(before, after, cause.station)
+}
+
+// It's set to under 60 a minute, or is still at work on a bottle that it began that slowly.
+pub spec fn lags(machine: Machine) -> Bool {
+  machine.speed.per_minute() < 60 or (machine.activity == :working and machine.cycle > rated_cycle)
+}
+
 // A machine after the filler that's set to 60 a minute or more is never charged for being slow,
 // unless it's still at work on a bottle that it began more slowly.
 pub spec fn spares_machines_that_keep_up(line: Line) -> Bool {
   cause = line.culprit() else return true
-  if cause.is_jam() or cause.station == :rinser { return true }
-  machine = line.machine(cause.station)
-  machine.speed.per_minute() < 60 or (machine.activity == :working and machine.cycle > rated_cycle)
+  cause.is_jam() or cause.station == :rinser or lags(line.machine(cause.station))
 }

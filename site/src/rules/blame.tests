@@ -35,7 +35,12 @@ fn expect_fair_blame(troubles: [Trouble; 5]) -> Line {
     make_trouble(edit line, troubles, tick % 1200)
     before = copy line
     line.tick()
-    cause = line.culprit() else continue
+    cause = line.stopped_by() else continue
+
+    // It's charged, unless it's a jam and a machine that's slower than the filler pays instead.
+    culprit = line.culprit() else panic("an idle tick is charged")
+    is_slow = line.machine(culprit.station).speed.cycle > line.machine(:filler).speed.cycle
+    expect culprit == cause or (cause.is_jam() and not culprit.is_jam() and is_slow)
 
     // Mending every other jam wouldn't have helped.
     expect not would_work_with_only(before, cause)
@@ -49,7 +54,7 @@ fn expect_fair_blame(troubles: [Trouble; 5]) -> Line {
   line
 }
 
-test "whatever overlaps, the cause that's charged would have stopped the filler by itself" (
+test "whatever overlaps, what's charged or covered would have stopped the filler by itself" (
   troubles: [Trouble; 5],
 ) {
   set_time_limit(120s)

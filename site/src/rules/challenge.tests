@@ -16,3 +16,5 @@ test "par can be beaten by someone who looks every two seconds for the jam with 
 
   expect losses.total(shift.line) < par - 100
 }
+
+expect par == 665

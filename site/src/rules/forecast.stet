@@ -5,8 +5,8 @@ import ./plant { Station, ticks_per_second }
 
 pub const horizon = 120 * ticks_per_second
 
-// The ticks left in which to mend a jam at this machine before it costs any output, if it were the
-// only jam. It's none if the filler wouldn't feel it for two minutes.
+// The ticks left in which to mend a jam at this machine before it's charged, if it were the only
+// jam. It's none if it would be absorbed or covered for two minutes.
 pub fn ticks_of_grace(take line: Line, station: Station) -> Int? {
   for other in Station.all {
     if other == station { _ = line.jam(other) } else { line.mend(other) }

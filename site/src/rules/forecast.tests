@@ -17,3 +17,20 @@ test "a forecast ignores the other jams, but not the room that they've used up" 
   for _ in 0..100 { line.tick() }
   expect ticks_of_grace(line, :capper) == 40
 }
+
+test "beside a slow machine, a jam is free if it's mended within its slack, and not a tick later" {
+  station = each(Station.rinser, :filler, :capper)
+  var line = Line()
+  line.set_speed(:labeler, :slow)
+  for _ in 0..1300 + each(0..15) { line.tick() }
+  jam = line.jam(station) else panic("it wasn't jammed")
+  grace = ticks_of_grace(line, station) else panic("the labeler runs short within two minutes")
+
+  // Even after the capper, it has over 15 bottles to spare, which take 1.5 s each.
+  expect grace >= 225
+  ticks_late = each(0, 1)
+  for _ in 0..grace + ticks_late { line.tick() }
+  line.mend(station)
+  while line.may_yet_charge(jam) { line.tick() }
+  expect line.charged(jam) == ticks_late
+}

@@ -1,5 +1,6 @@
 // The whole line: five machines, the four conveyors between them, and the books kept on them.
 import ./blame
+import ./bottleneck
 import ./conveyor { Conveyor }
 import ./machine { Machine }
 import ./motion { is_in_step }
@@ -17,6 +18,8 @@ pub type Line {
   pub readonly worked: Int = 0,
   pub readonly idle: Int = 0,
   pub readonly charges: Map<Cause, Int> = Map(),
+  // The bottleneck, if it was charged for the last tick in place of a jam.
+  pub readonly covered_by: Station? = none,
   // The ticks that each jam has kept its machine broken.
   pub readonly downtimes: Map<Cause, Int> = Map(),
   // The extra ticks that the filler has spent on bottles because it was turned down.
@@ -48,6 +51,7 @@ pub type Line {
   }
   // Only a tick moves a bottle or touches the books, so no charge is ever moved.
   claim every pub method except [tick] { blame.is_same_moment(old self, self) }
+  claim every method except [set_speed] { blame.has_same_speeds(old self, self) }
   claim every pub method { blame.leaves_old_jams_alone(old self, self) }
   claim every pub method {
     if is_in_step(old self) { is_in_step(self) }
@@ -109,7 +113,12 @@ pub fn Line.charged(self, cause: Cause) -> Int { @charges.get(cause) else 0 }
 pub fn Line.downtime(self, jam: Cause) -> Int { @downtimes.get(jam) else 0 }
 
 // What the filler stood idle for in the last tick, or none if it worked.
-pub fn Line.culprit(self) -> Cause? { @machine(:filler).activity.idle_for() }
+pub fn Line.stopped_by(self) -> Cause? { @machine(:filler).activity.idle_for() }
+
+// What was charged for the last tick. That's what stopped the filler, unless it's a covered jam.
+pub fn Line.culprit(self) -> Cause? {
+  if @covered_by is some(station) { Cause { station } } else { @stopped_by() }
+}
 
 // A speed that the machine can't reach is ignored.
 pub fn Line.set_speed(edit self, station: Station, speed: Speed) {
@@ -166,10 +175,12 @@ pub fn Line.tick(edit self) {
   }
 
   @run_machines()
+  @covered_by = bottleneck.covering(self)
   spec run = self
   @close_tick()
   proof if is_in_step(old self) {
     motion.blame_follows_the_queue(old self, run)
+    motion.charge_follows_the_blame(old self, run, self)
     motion.stays_in_step(old self, run, self)
   }
 }
@@ -177,10 +188,10 @@ pub fn Line.tick(edit self) {
 // The packer goes first, so that the room that one machine makes is there for the one before it.
 fn Line.run_machines(edit self) {
   claim identical(@charges, old @charges) and @idle == old @idle
-  claim @worked == old @worked + (if @culprit() is none { 1 } else { 0 })
+  claim @worked == old @worked + (if @stopped_by() is none { 1 } else { 0 })
   claim @conveyors[0].marks == old @conveyors[0].marks
   claim every at in 0..5 { @machines[at].jam == (old @machines)[at].jam }
-  claim if @culprit() is some(cause) and cause.is_jam() {
+  claim if @stopped_by() is some(cause) and cause.is_jam() {
     blame.has_reached_filler(old self, cause)
   }
 
@@ -209,7 +220,7 @@ fn Line.run_machines(edit self) {
 spec fn blame_is_current(line: Line) -> Bool {
   rinser = line.machines[0]
   if rinser.mark().is_jam() and rinser.broken_by() != rinser.mark() { return false }
-  cause = line.culprit() else return true
+  cause = line.stopped_by() else return true
   if not cause.is_jam() { return true }
   if cause.station == :rinser { return line.conveyors[0].marks[0] == cause }
   line.machine(cause.station).broken_by() == cause
@@ -219,6 +230,7 @@ spec fn blame_is_current(line: Line) -> Bool {
 fn Line.close_tick(edit self) {
   proved require blame_is_current(self)
   claim motion.have_belts_moved(old self, self) and @worked == old @worked
+  claim @covered_by == old @covered_by
 
   // A jam lasts for just the ticks in which it has its machine broken.
   claim every jam: Cause {
@@ -226,6 +238,7 @@ fn Line.close_tick(edit self) {
       == old @downtime(jam) + (if @machine(jam.station).broken_by() == jam { 1 } else { 0 })
   }
 
+  culprit = @culprit()
   @rinser_kept_up = proof_only(
     if @machines[0].cycle > rated_cycle { 0 } else { min(@rinser_kept_up + 1, conveyor.length) }
   )
@@ -234,7 +247,7 @@ fn Line.close_tick(edit self) {
     if @machines[at].broken_by() is some(jam) { @downtimes.get_or_insert(jam, 0) += 1 }
   }
 
-  if @machines[1].activity.idle_for() is some(cause) {
+  if culprit is some(cause) {
     @idle += 1
     @charges.get_or_insert(cause, 0) += 1
   }

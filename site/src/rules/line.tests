@@ -276,7 +276,7 @@ test "at any speeds, a jam that the filler never feels is charged nothing" (
   }
 }
 
-test "when the filler catches up after a jam, the slow machine is charged that much less" {
+test "when the filler catches up after a short jam, the slow machine is charged it all" {
   slow = each(Station.rinser, :capper, :labeler, :packer)
   station = each(Station.all)
   if station == slow { return }
@@ -290,11 +290,7 @@ test "when the filler catches up after a jam, the slow machine is charged that m
   expect line.idle == twin.idle and line.packed == twin.packed
 
   pace = Cause { station: slow }
-  expect line.charged(pace) == twin.charged(pace) - line.charged(jam)
-
-  // The conveyors on the way to a slow machine are full already, so they can't absorb anything.
-  has_no_slack = station == :filler or Int(Station.filler) < Int(station) < Int(slow)
-  expect (line.charged(jam) > 0) == has_no_slack
+  expect line.charged(pace) == twin.charged(pace) and line.charged(jam) == 0
 }
 
 // The slow machine sets the output, so the time that it loses is what a jam really costs. The

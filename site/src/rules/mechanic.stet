@@ -62,6 +62,7 @@ pub fn Mechanic.tick(edit self, edit line: Line) {
   }
 
   claim blame.is_same_moment(old line, line) and blame.leaves_old_jams_alone(old line, line)
+  claim blame.has_same_speeds(old line, line)
   claim if is_in_step(old line) { is_in_step(line) }
 
   if not @has_arrived() {

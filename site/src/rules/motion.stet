@@ -274,11 +274,22 @@ proof fn full_belt_has_bottle_ready(belt: Conveyor, machine: Machine) {
   claim belt.has_bottle_ready()
 }
 
+// What the filler says that it's waiting for is the jam that holds it up, or else a slow machine.
+spec fn is_traced(before: Line, run: Line) -> Bool {
+  (every jam: Cause {
+    if jam.is_jam() {
+      (run.stopped_by() == jam) == blame.holds_filler_up(before, jam)
+    }
+  })
+    and if run.stopped_by() is some(cause) and not cause.is_jam() {
+      blame.slows_filler(before, run, cause.station)
+        and (cause.station == :rinser or blame.lags(run.machine(cause.station)))
+    }
+}
+
 pub proof fn blame_follows_the_queue(before: Line, run: Line) {
   require is_in_step(before), have_machines_run(before, run)
-  claim blame.charges_the_right_jam(before, run)
-  claim blame.only_calls_slow_machines_slow(before, run)
-  claim blame.spares_machines_that_keep_up(run)
+  claim is_traced(before, run)
 
   prove every at in 1..4 {
     if is_finished(before.machines[at]) and before.conveyors[at].is_full() {
@@ -292,4 +303,13 @@ pub proof fn blame_follows_the_queue(before: Line, run: Line) {
     has_had_turn(before, run, 2),
     has_had_turn(before, run, 3),
     has_had_turn(before, run, 4)
+}
+
+pub proof fn charge_follows_the_blame(before: Line, run: Line, after: Line) {
+  require is_traced(before, run), blame.names_the_cover(run, after.covered_by)
+  require have_belts_moved(run, after)
+  claim blame.charges_the_right_jam(before, after)
+  claim blame.charges_the_cover(before, after)
+  claim blame.only_calls_slow_machines_slow(before, after)
+  claim blame.spares_machines_that_keep_up(after)
 }

@@ -18,7 +18,7 @@ pub type Order =
 pub data Stoppage {
   jam: Cause,
   began: Int,
-  // The ticks of downtime that the conveyors could absorb when it began, if it were the only jam.
+  // The ticks of downtime that would go uncharged when it began, if it were the only jam.
   slack: Int,
   // Whether the filler did any work while this had its machine broken.
   has_filler_run: Bool = false,
@@ -49,6 +49,8 @@ pub type Shift {
   claim every method { blame.leaves_old_jams_alone(old @line, @line) }
   // Only a tick moves a bottle or touches the books, so no order moves a charge.
   claim every method except [tick] { blame.is_same_moment(old @line, @line) }
+  // Only an order changes a speed, so the bottleneck goes by what the supervisor has set.
+  claim every method except [follow] { blame.has_same_speeds(old @line, @line) }
   // A jam stays in its machine unless the mechanic is standing there.
   claim every method {
     every at in 0..5 {
@@ -175,7 +177,7 @@ spec fn mends_on_time(before: Shift, after: Shift) -> Bool {
     and after.mechanic.post == post
 }
 
-// What the filler is idle for, or keeps waiting for between its bottles.
+// What's charged for the idle filler, or what it keeps waiting for between its bottles.
 pub fn Shift.blamed(self) -> Cause? {
   if @line.culprit() is some(cause) { cause } else { @lamps[Int(Station.filler)].cause }
 }
