@@ -1,10 +1,12 @@
 import test_tabs { BrowserTab, css, open_tab, wait }
 
 // Opens the page, paused, on a line where nothing has gone wrong.
-pub fn open_clean_line() -> BrowserTab {
+pub fn open_clean_line() -> BrowserTab { open_paused("Clean line") }
+
+pub fn open_paused(scenario: Str) -> BrowserTab {
   tab = open_tab("/")
   tab.set_frame_rate(4)
-  tab.click("Clean line")
+  tab.click(scenario)
   tab.click("Pause")
   tab.click("4×")
   tab

@@ -1,3 +1,3 @@
-.help { width: 38rem }
+.help { width: 44rem }
 h2 { outline: none }
 b { color: var(--tone, var(--foreground)) }

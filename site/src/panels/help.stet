@@ -26,10 +26,15 @@ pub view Help(on.close) {
       "above 60 a minute win that slack back, but reject more bottles and wear faster."
     </p>
     <p>
+      <b class="tone-pace">"Covered? The bottleneck pays. "</b>
+      "That's the machine that's set slowest, if it's below the filler. While it's at work at that "
+      "speed, it's charged in place of another machine's jam. If it's after the filler, it only "
+      "covers jams before it, and needs over six seconds of bottles for each conveyor between them."
+    </p>
+    <p>
       <b>"A charge is final. "</b>
-      "Beside a slow machine, the filler may make up a stoppage later. The jam keeps its charge, and "
-      "the slow machine is charged that much less. So speed that one up first, even if jams rank "
-      "above it."
+      "A jam's slack counts down to when the jam itself will be charged. Beside a bottleneck, a "
+      "charge can still differ from the cost in packed bottles."
     </p>
     <p>
       <b>"There's one mechanic. "</b>

@@ -23,6 +23,11 @@ pub view Verdict(shift: Shift) {
 
 fn accusation(line: Line, cause: Cause) -> (Text, Text) {
   name = cause.station.name
+  if line.covered_by is not none and line.stopped_by() is some(jam) {
+    why = "It sets the line's pace, and is still at work."
+    return ("{covered_trouble(jam)}, but the slow {name} pays.", why)
+  }
+
   state = if cause.station == :rinser { "starved" } else { "blocked" }
   headline = if cause.station == :filler {
     "The filler is jammed."
@@ -33,6 +38,11 @@ fn accusation(line: Line, cause: Cause) -> (Text, Text) {
   }
 
   (headline, evidence(line, cause))
+}
+
+fn covered_trouble(jam: Cause) -> Text {
+  if jam.station == :filler { return "The filler is jammed" }
+  "The {jam.station.name}'s jam has stopped the filler"
 }
 
 fn evidence(line: Line, cause: Cause) -> Text {

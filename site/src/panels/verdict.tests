@@ -1,5 +1,5 @@
 import test_tabs { css }
-import ../helpers { open_clean_line, play, text }
+import ../helpers { open_clean_line, open_paused, play, text }
 
 with test_tabs
 
@@ -42,4 +42,38 @@ test "a slow machine is named, and a filler that's turned down to match blames n
   tab.type("Filler speed", "0")
   play(tab, 10)
   expect text(tab, ".verdict strong") == "The filler is turned down to 30 a minute."
+}
+
+test "the banner, arrow, timeline and countdown go with the slow labeler until its cover runs out" {
+  tab = open_paused("Nothing's broken")
+  tab.click("Jam the capper")
+  play(tab, 10)
+  expect text(tab, ".verdict.tone-pace strong")
+    == "The capper's jam has stopped the filler, but the slow labeler pays."
+  expect text(tab, ".verdict span") == "It sets the line's pace, and is still at work."
+  expect tab.attribute(css(".blame.tone-pace .tip"), "transform") == "translate(1029)"
+  expect tab.count(css(".strip-capper .charged")) == 0
+
+  // The filler took 0.3 s to finish its bottle.
+  expect tab.attribute(css(".strip-labeler .charged:last-of-type"), "width") == "97"
+  expect text(tab, ".capper .reason") == "14 s of slack · fix takes 11 s"
+  expect text(tab, ".cost") == "0.0 so far"
+
+  play(tab, 15)
+  expect text(tab, ".verdict.tone-jams strong") == "The filler is blocked by the capper's jam."
+  expect tab.attribute(css(".blame.tone-jams .tip"), "transform") == "translate(735)"
+  expect tab.attribute(css(".strip-capper .charged"), "width") == "17"
+  expect text(tab, ".capper .reason") == "No slack left · fix takes 11 s"
+  expect text(tab, ".blame text") == "1.7 s charged" and text(tab, ".cost") == "1.7 so far"
+}
+
+test "the banner for a covered jam in the filler follows the last charge, and not the slider" {
+  tab = open_paused("Nothing's broken")
+  tab.click("Jam the filler")
+  play(tab, 2)
+  tab.type("Labeler speed", "4")
+  expect text(tab, ".verdict strong") == "The filler is jammed, but the slow labeler pays."
+  play(tab, 1)
+  expect text(tab, ".verdict strong") == "The filler is jammed."
+  expect text(tab, ".cost") == "1.0 so far"
 }
