@@ -33,3 +33,24 @@ test "random jams come once they're switched on, and starting over clears everyt
   expect text(tab, ".clock") == "0:30" and tab.is_visible("Nothing has jammed yet.")
   expect not tab.is_checked("Random jams") and tab.value("Packer speed") == "4"
 }
+
+test "a tab keeps its shift until it's started over" {
+  tab = open_clean_line()
+  tab.click("Jam the packer")
+  play(tab, 20)
+  as_left = tab.screen()
+  tab.click("The late gap")
+  wait(20s)
+  tab.click("Start over")
+  tab.focus("The late gap")
+  for _ in 0..3 { tab.press("right") }
+  expect text(tab, ".clock") == "0:50" and tab.is_visible("Paused. Press to play.")
+  expect text(tab, ".segmented [aria-pressed=true]") == "4×"
+  expect tab.texts(css(".stoppages td"))[..2] == ["Packer", "0:30"]
+  expect tab.screen() == as_left
+
+  tab.click("Clean line")
+  expect tab.screen() == as_left
+  tab.click("Start over")
+  expect text(tab, ".clock") == "0:30" and tab.is_visible("Nothing has jammed yet.")
+}
