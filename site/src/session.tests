@@ -1,0 +1,65 @@
+import test_tabs { BrowserTab, css, open_tab, wait }
+import ./rules/plant { Station }
+
+with test_tabs
+
+type Move = click(Scenario) | left | right | home | end
+type Deed = jam(Station) | send(Station) | slow(Station) | play_or_pause | faster | start_over
+data Visit { deed: Deed, frames: Int where 0 <= it <= 3, move: Move }
+
+// All the words on the page, and where the mechanic and the bottles are drawn between two ticks.
+fn look(tab: BrowserTab) -> (Text, Text?, Text?) {
+  bottle = css(".after-rinser g.bottle:last-of-type")
+  place = if tab.count(bottle) == 1 { tab.attribute(bottle, "transform") } else { none }
+  (tab.screen(), tab.attribute(css(".mechanic"), "transform"), place)
+}
+
+fn act(tab: BrowserTab, deed: Deed) {
+  match deed {
+    :jam(station) => if not tab.is_disabled("Jam the {station.name}") {
+      tab.click("Jam the {station.name}")
+    }
+    :send(station) => tab.press("{Int(station) + 1}")
+    :slow(station) => tab.type("{station.title} speed", "1")
+    :play_or_pause => tab.press("p")
+    :faster => tab.click("16×")
+    :start_over => tab.click("Start over")
+  }
+}
+
+// Returns the scenario that the move should lead to.
+fn leave(tab: BrowserTab, from: Scenario, move: Move) -> Scenario {
+  (key, to) = match move {
+    :click(chosen) => {
+      tab.click(chosen.title)
+      return chosen
+    }
+    :left => ("left", Int(from) - 1)
+    :right => ("right", Int(from) + 1)
+    :home => ("home", 0)
+    :end => ("end", -1)
+  }
+
+  tab.press_in(from.title, key)
+  Scenario.all[to.floor_mod(Scenario.all.size)]
+}
+
+test "whatever is done in the others, each tab is found just as it was left" (visits: [Visit; 10]) {
+  set_time_limit(120s)
+  tab = open_tab("/")
+  tab.set_frame_rate(4)
+  var open = Scenario.bad_morning, as_left = Map<Scenario, (Text, Text?, Text?)>()
+  for visit in visits {
+    act(tab, visit.deed)
+    wait(250ms * visit.frames)
+    as_left[open] = look(tab)
+    open = leave(tab, open, visit.move)
+    expect tab.texts(css("[role=tab][aria-selected=true]")) == [open.title]
+    if as_left.get(open) is some(seen) { expect look(tab) == seen }
+  }
+
+  for visited, seen in as_left {
+    tab.click(visited.title)
+    expect look(tab) == seen
+  }
+}
