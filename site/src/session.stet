@@ -1,55 +1,72 @@
-// The shift that's on the screen, and the clock that drives it.
+// Each tab's shift, and the clock that drives the one that's on the screen.
 import ./best_score
 import ./rules/challenge
 import ./rules/losses
 import ./rules/plant { ticks_per_second }
 import ./rules/scenario { Scenario }
-import ./rules/shift { Order }
+import ./rules/shift { Order, Shift }
 
+// All that a tab keeps while another is open.
+data Tab {
+  shift: Shift,
+  // The shift as it stood at the last order or pause, or within a tenth of a real second. Forecasts
+  // start from here, since they're too much work to make afresh in every frame.
+  recent_shift: Shift,
+  is_playing: Bool,
+  // How many seconds pass on the line in each real one.
+  time_scale: Int = 1,
+  // How much of the next tick has gone by, from 0 to 1, so that things can be drawn between ticks.
+  tick_fraction: F64 = 0.0,
+}
+
+fn Tab.new(chosen: Scenario) -> Tab {
+  opening = chosen.open()
+  Tab { shift: opening, recent_shift: opening, is_playing: not chosen.opens_paused }
+}
+
+var tabs = Scenario.all.map(choice => Tab(choice))
 pub var scenario = Scenario.bad_morning
-pub var shift = @scenario.open()
-pub var is_playing = true
 pub var shows_help = false
 pub var shows_report = false
+
+live open = Int(@scenario)
+pub live shift = @tabs[@open].shift
+pub live recent_shift = @tabs[@open].recent_shift
+pub live is_playing = @tabs[@open].is_playing
+pub live time_scale = @tabs[@open].time_scale
+pub live tick_fraction = @tabs[@open].tick_fraction
 pub live is_over = @scenario == :challenge and @shift.line.ticks() >= challenge.length
-
-// How many seconds pass on the line in each real one.
-pub var time_scale = 1
-
-// How much of the next tick has gone by, from 0 to 1, so that things can be drawn between ticks.
-pub var tick_fraction = 0.0
-
-// The shift as it stood at the last order or pause, or within a tenth of a real second. Forecasts
-// start from here, since they're too much work to make afresh in every frame.
-pub var recent_shift = @shift
 
 task keep_time {
   run while @is_playing and not @shows_help
+  restart on @scenario
 
   var last_frame = await Window.next_frame()
   loop {
     now = await Window.next_frame()
 
-    // A hidden tab gets no frames, and the line waits for it.
+    // A hidden page gets no frames, and the line waits for it.
     milliseconds = min(now - last_frame, 250.0)
     last_frame = now
-    @tick_fraction += milliseconds * F64(@time_scale * ticks_per_second) / 1000.0
+    @tabs[@open].tick_fraction += milliseconds * F64(@time_scale * ticks_per_second) / 1000.0
     while @tick_fraction >= 1.0 {
-      @tick_fraction -= 1.0
+      @tabs[@open].tick_fraction -= 1.0
       tick()
     }
   }
 }
 
 fn tick() {
-  @shift.tick()
-  if @shift.line.ticks() % @time_scale == 0 or @is_over { @recent_shift = @shift }
+  @tabs[@open].shift.tick()
+  if @shift.line.ticks() % @time_scale == 0 or @is_over { renew_forecasts() }
   if @is_over { finish() }
 }
 
+fn renew_forecasts() { @tabs[@open].recent_shift = @shift }
+
 fn finish() {
-  @is_playing = false
-  @tick_fraction = 0.0
+  @tabs[@open].is_playing = false
+  @tabs[@open].tick_fraction = 0.0
   @shows_report = true
   best_score.record(losses.total(@shift.line))
 }
@@ -58,27 +75,22 @@ pub fn show_help(is_shown: Bool) { @shows_help = is_shown }
 
 pub fn show_report(is_shown: Bool) { @shows_report = is_shown }
 
-pub fn start(chosen: Scenario) {
-  @scenario = chosen
-  @shift = chosen.open()
-  @recent_shift = @shift
-  @is_playing = not chosen.opens_paused
-  @shows_report = false
-  @time_scale = 1
-  @tick_fraction = 0.0
-}
+pub fn choose(chosen: Scenario) { @scenario = chosen }
 
-pub fn start_over() { start(@scenario) }
+pub fn start_over() {
+  @tabs[@open] = Tab(@scenario)
+  @shows_report = false
+}
 
 pub fn give(order: Order) {
   if @is_over { return }
-  @shift.follow(order)
-  @recent_shift = @shift
+  @tabs[@open].shift.follow(order)
+  renew_forecasts()
 }
 
 pub fn play_or_pause() {
-  @is_playing = not @is_playing and not @is_over
-  @recent_shift = @shift
+  @tabs[@open].is_playing = not @is_playing and not @is_over
+  renew_forecasts()
 }
 
-pub fn set_time_scale(scale: Int) { @time_scale = scale }
+pub fn set_time_scale(scale: Int) { @tabs[@open].time_scale = scale }

@@ -48,14 +48,14 @@ test "whatever is done in the others, each tab is found just as it was left" (vi
   set_time_limit(120s)
   tab = open_tab("/")
   tab.set_frame_rate(4)
-  var open = Scenario.bad_morning, as_left = Map<Scenario, (Text, Text?, Text?)>()
+  var current = Scenario.bad_morning, as_left = Map<Scenario, (Text, Text?, Text?)>()
   for visit in visits {
     act(tab, visit.deed)
     wait(250ms * visit.frames)
-    as_left[open] = look(tab)
-    open = leave(tab, open, visit.move)
-    expect tab.texts(css("[role=tab][aria-selected=true]")) == [open.title]
-    if as_left.get(open) is some(seen) { expect look(tab) == seen }
+    as_left[current] = look(tab)
+    current = leave(tab, current, visit.move)
+    expect tab.texts(css("[role=tab][aria-selected=true]")) == [current.title]
+    if as_left.get(current) is some(seen) { expect look(tab) == seen }
   }
 
   for visited, seen in as_left {

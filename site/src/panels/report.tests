@@ -51,3 +51,23 @@ test "the best score is kept after a reload, and a worse shift doesn't replace i
   play_to_the_end(tab)
   expect tab.texts(css(".report dd")) == ["300.0", decimal(par), best]
 }
+
+test "a finished shift is found as it was left, and its report stays closed" with test_tabs {
+  tab = open_challenge()
+  play_to_the_end(tab)
+  tab.click("Look at the line")
+  as_left = tab.screen()
+  tab.click("Clean line")
+  tab.click("Jam the packer")
+  wait(2s)
+  tab.click("Five-minute shift")
+  wait(2s)
+  expect text(tab, ".clock") == "5:00" and tab.is_disabled("Play")
+  expect tab.count(css(".report")) == 0 and tab.screen() == as_left
+
+  // Trying again only starts this tab afresh.
+  tab.click("See the shift report")
+  tab.click("Try again")
+  tab.click("Clean line")
+  expect tab.is_disabled("Jam the packer")
+}

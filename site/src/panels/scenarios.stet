@@ -15,7 +15,7 @@ pub view Scenarios() {
       aria-label="Scenarios"
       items={Scenario.all}
       selected={session.scenario}
-      on.select={session.start(value)}
+      on.select={session.choose(value)}
     >
       view label(choice) { {choice.title} }
     </tabs.Tabs>

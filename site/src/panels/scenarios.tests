@@ -54,3 +54,17 @@ test "a tab keeps its shift until it's started over" {
   tab.click("Start over")
   expect text(tab, ".clock") == "0:30" and tab.is_visible("Nothing has jammed yet.")
 }
+
+test "a tab that's left playing waits, goes on at its own rate, and is new after a reload" {
+  tab = open_tab("/")
+  tab.click("4×")
+  wait(2.1s)
+  tab.click("Two jams at once")
+  wait(20s)
+  tab.click("A bad morning")
+  expect text(tab, ".clock") == "2:23"
+  wait(2s)
+  expect text(tab, ".clock") == "2:31"
+  tab.reload()
+  expect text(tab, ".clock") == "2:15" and text(tab, ".segmented [aria-pressed=true]") == "1×"
+}
