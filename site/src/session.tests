@@ -1,3 +1,4 @@
+import random { Rng }
 import test_tabs { BrowserTab, css, open_tab, wait }
 import ./rules/plant { Station }
 
@@ -5,7 +6,15 @@ with test_tabs
 
 type Move = click(Scenario) | left | right | home | end
 type Deed = jam(Station) | send(Station) | slow(Station) | play_or_pause | faster | start_over
-data Visit { deed: Deed, frames: Int where 0 <= it <= 3, move: Move }
+
+fn pick<T: Copy + Owned>(edit rng: Rng, choices: [T]) -> T { choices[rng.below(choices.size)] }
+
+fn draw_visit(edit rng: Rng) -> (Deed, Move) {
+  station = pick(edit rng, Station.all)
+  chosen = pick(edit rng, Scenario.all)
+  deeds = [Deed.jam(station), :send(station), :slow(station), :play_or_pause, :faster, :start_over]
+  (pick(edit rng, deeds), pick(edit rng, [Move.click(chosen), :left, :right, :home, :end]))
+}
 
 // All the words on the page, and where the mechanic and the bottles are drawn between two ticks.
 fn look(tab: BrowserTab) -> (Text, Text?, Text?) {
@@ -44,16 +53,18 @@ fn leave(tab: BrowserTab, from: Scenario, move: Move) -> Scenario {
   Scenario.all[to.floor_mod(Scenario.all.size)]
 }
 
-test "whatever is done in the others, each tab is found just as it was left" (visits: [Visit; 10]) {
+test "whatever is done in the others, each tab is found just as it was left" {
   set_time_limit(120s)
+  var rng = random.new(each(0..4))
   tab = open_tab("/")
   tab.set_frame_rate(4)
   var current = Scenario.bad_morning, as_left = Map<Scenario, (Text, Text?, Text?)>()
-  for visit in visits {
-    act(tab, visit.deed)
-    wait(250ms * visit.frames)
+  for _ in 0..40 {
+    (deed, move) = draw_visit(edit rng)
+    act(tab, deed)
+    wait(250ms * rng.below(4))
     as_left[current] = look(tab)
-    current = leave(tab, current, visit.move)
+    current = leave(tab, current, move)
     expect tab.texts(css("[role=tab][aria-selected=true]")) == [current.title]
     if as_left.get(current) is some(seen) { expect look(tab) == seen }
   }
