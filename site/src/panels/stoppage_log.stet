@@ -3,6 +3,7 @@ import fields
 import extra/data_table
 import ../figures { clock_time, decimal, seconds }
 import ../rules/plant { Station }
+import ../rules/scenario { Scenario }
 import ../rules/shift { Outcome, Shift, outcome }
 
 const rows_on_a_page = 5
@@ -18,8 +19,9 @@ pub data Entry {
 
 pub Entry is fields.Fields
 
-pub view StoppageLog(shift: Shift) {
-  var query = data_table.Query { page_size: rows_on_a_page }
+pub view StoppageLog(shift: Shift, scenario: Scenario) {
+  // Each tab keeps its own page and order.
+  var queries = List.filled(Scenario.all.size, data_table.Query { page_size: rows_on_a_page })
 
   live columns = [
     data_table.column("station", "Machine"),
@@ -32,9 +34,9 @@ pub view StoppageLog(shift: Shift) {
     @rows,
     entry => "{entry.number}",
     @columns,
-    @query,
+    @queries[Int(scenario)],
     default_sort: "-began",
-    on.query: @query = value,
+    on.query: @queries[Int(scenario)] = value,
   )
 
   <data_table.Table

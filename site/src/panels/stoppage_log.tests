@@ -1,5 +1,5 @@
 import test_tabs { css }
-import ../helpers { open_clean_line, play, text }
+import ../helpers { open_clean_line, open_paused, play, text }
 
 test "the log shows that a long jam can cost nothing, and a short one a lot" with test_tabs {
   tab = open_clean_line()
@@ -59,4 +59,17 @@ test "a jam that only outlasts its slack because the filler has stopped isn't ca
   play(tab, 20)
   expect tab.texts(css(".stoppages td"))[..4] == ["Rinser", "0:42", "40.5 s", "Idle anyway"]
   expect tab.is_visible("0 of 2 absorbed by the conveyors")
+}
+
+test "each tab's log keeps its own order" with test_tabs {
+  tab = open_paused("A bad morning")
+  times = css(".stoppages td:nth-child(2)")
+  expect tab.texts(times) == ["1:28", "1:25", "0:50", "0:24"]
+  tab.click("Two jams at once")
+  tab.click("At")
+  expect tab.texts(times) == ["0:28", "0:33"]
+  tab.click("A bad morning")
+  expect tab.texts(times) == ["1:28", "1:25", "0:50", "0:24"]
+  tab.click("Two jams at once")
+  expect tab.texts(times) == ["0:28", "0:33"]
 }
