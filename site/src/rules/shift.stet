@@ -2,6 +2,7 @@
 import ./blame
 import ./forecast { ticks_of_grace }
 import ./history { History }
+import ./journal { Entry }
 import ./lamp { Lamp, State }
 import ./line { Line }
 import ./mechanic { Mechanic, paces_between_machines }
@@ -35,6 +36,8 @@ pub type Shift {
   pub readonly mechanic: Mechanic = Mechanic(:filler),
   pub readonly lamps: List<Lamp> = Station.all.map(station => Lamp(station)),
   pub readonly stoppages: List<Stoppage> = [],
+  // Each change of speed, jam and repair, in the order that they happened.
+  pub readonly journal: List<Entry> = [],
   pub readonly has_breakdowns: Bool = false,
   pub readonly past_states: List<History<State>> =
     List.filled(Station.all.size, history.empty<State>()),
@@ -80,15 +83,22 @@ pub fn Shift.follow(edit self, order: Order) {
   }
 
   match order {
-    :set_speed(station, speed) => @line.set_speed(station, speed)
+    :set_speed(station, speed) => @set_speed(station, speed)
     :jam(station) => @jam(station)
     :send_mechanic(station) => @mechanic.send_to(station)
     :allow_breakdowns(are_allowed) => @has_breakdowns = are_allowed
   }
 }
 
+fn Shift.set_speed(edit self, station: Station, speed: Speed) {
+  if speed == @line.machine(station).speed or speed.cycle < station.top_speed().cycle { return }
+  @line.set_speed(station, speed)
+  @journal.push(Entry { tick: @line.ticks(), change: :set_speed(station, speed) })
+}
+
 fn Shift.jam(edit self, station: Station) {
   jam = @line.jam(station) else return
+  @journal.push(Entry { tick: @line.ticks(), change: :jam(station) })
   grace = ticks_of_grace(@line, station) else forecast.horizon
   slack = grace - @line.machine(station).ticks_to_finish()
   @stoppages.push(Stoppage { jam, began: @line.ticks(), slack })
@@ -111,7 +121,13 @@ pub fn Shift.tick(edit self) {
 
   @line.tick()
   @watch_line()
+  post = @mechanic.post
+  was_jammed = @line.machine(post).jam is not none
   @mechanic.tick(edit @line)
+  if was_jammed and @line.machine(post).jam is none {
+    @journal.push(Entry { tick: @line.ticks(), change: :mend(post) })
+  }
+
   if @has_breakdowns { @wear_machines() }
 }
 
