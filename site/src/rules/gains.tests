@@ -1,0 +1,152 @@
+import ./scenario { Scenario }
+import ./plant { Cause }
+import ./shift { outcome }
+
+fn run_until(edit shift: Shift, minutes: Int, seconds: Int) {
+  for _ in shift.line.ticks()..(minutes * 60 + seconds) * 10 { shift.tick() }
+}
+
+fn rows(shift: Shift) -> List<(Fix, Int, Int)> {
+  Recording(shift).ranked().map(row => (row.fix, row.gain.tenths, row.gain.packed))
+}
+
+fn together(shift: Shift, fixes: [Fix]) -> (Int, Int) {
+  gain = Recording(shift).gain(fixes)
+  (gain.tenths, gain.packed)
+}
+
+// README.md and the help quote these figures.
+test "of two machines that are equally slow, neither is worth much without the other" {
+  var shift = Scenario.clean_line.open()
+  expect rows(shift).is_empty()
+  shift.follow(:set_speed(:capper, :slow))
+  shift.follow(:set_speed(:labeler, :slow))
+  run_until(edit shift, 10, 0)
+  expect (losses.total(shift.line), shift.line.packed) == (1790, 388)
+  expect shift.line.charged(Cause { station: :capper }) == 1750
+  expect rows(shift) == [(:usual_speed(:capper), 147, 0), (:usual_speed(:labeler), -30, -1)]
+  expect together(shift, [:usual_speed(:capper), :usual_speed(:labeler)]) == (1650, 177)
+}
+
+test "the bad morning is replayed from before its tab opens" {
+  var shift = Scenario.bad_morning.open()
+  shift.follow(:send_mechanic(:packer))
+  run_until(edit shift, 5, 0)
+  expect (losses.total(shift.line), shift.line.packed) == (425, 236)
+  expect rows(shift) == [
+    (:mechanic_at_each, 235, 24),
+    (:sent_at_once, 200, 21),
+    (:no_jams(:packer), 100, 12),
+    (:no_jams(:labeler), 60, 7),
+    (:usual_speed(:capper), 20, 0),
+    (:no_jams(:rinser), 0, 0),
+    (:no_jams(:filler), 0, 0),
+  ]
+  expect together(shift, [:no_jams(:rinser), :no_jams(:packer)]) == (210, 22)
+  expect together(shift, [:sent_at_once, :mechanic_at_each]) == (235, 24)
+  expect together(shift, rows(shift).map(row => row.0)) == (355, 36)
+  expect outcome(shift.line, shift.stoppages[0]) == :absorbed
+  expect shift.line.charged(shift.stoppages[1].jam) == 115
+}
+
+test "jams that a slow machine covers are only worth fixing along with it" {
+  var shift = Scenario.slow_machine.open()
+  for round in 1..=20 {
+    shift.follow(:jam(:capper))
+    shift.follow(:send_mechanic(:capper))
+    run_until(edit shift, 2, 10 + 30 * round)
+  }
+
+  expect rows(shift) == [
+    (:usual_speed(:labeler), 1637, 178),
+    (:no_jams(:capper), 0, 0),
+    (:sent_at_once, 0, 0),
+    (:mechanic_at_each, 0, 0),
+  ]
+  expect together(shift, [:usual_speed(:labeler), :no_jams(:capper)]) == (1968, 223)
+}
+
+test "an absorbed jam is worth the slack that it used up" {
+  var shift = Scenario.clean_line.open()
+  shift.follow(:set_speed(:packer, :easy))
+  shift.follow(:jam(:packer))
+  shift.follow(:send_mechanic(:packer))
+  run_until(edit shift, 10, 0)
+  expect rows(shift) == [
+    (:usual_speed(:packer), 567, 99),
+    (:no_jams(:packer), 183, 18),
+    (:mechanic_at_each, 59, 6),
+    (:sent_at_once, 0, 0),
+  ]
+}
+
+test "a speed that was changed and put back still has its row" {
+  var shift = Scenario.clean_line.open()
+  shift.follow(:set_speed(:filler, :slow))
+  run_until(edit shift, 1, 30)
+  shift.follow(:set_speed(:filler, :rated))
+  run_until(edit shift, 3, 0)
+  expect rows(shift) == [(:usual_speed(:filler), 200, 20)]
+}
+
+fn two_jams_in_the_right_order() -> Shift {
+  var shift = Scenario.two_jams.open()
+  shift.follow(:send_mechanic(:capper))
+  run_until(edit shift, 0, 45)
+  shift.follow(:send_mechanic(:packer))
+  shift
+}
+
+test "heading for the oldest jam can do worse than the supervisor did" {
+  var shift = two_jams_in_the_right_order()
+  run_until(edit shift, 3, 0)
+  expect rows(shift) == [
+    (:no_jams(:capper), 0, 0),
+    (:no_jams(:packer), 0, 6),
+    (:mechanic_at_each, 0, 6),
+    (:sent_at_once, -165, -10),
+  ]
+}
+
+test "a jam is dropped if its machine is still jammed in the replay" {
+  var shift = two_jams_in_the_right_order()
+  run_until(edit shift, 0, 55)
+  shift.follow(:jam(:capper))
+  run_until(edit shift, 1, 10)
+  shift.follow(:send_mechanic(:capper))
+  run_until(edit shift, 3, 0)
+  expect rows(shift) == [
+    (:no_jams(:capper), 220, 16),
+    (:mechanic_at_each, 220, 22),
+    (:sent_at_once, 55, 6),
+    (:no_jams(:packer), 0, 0),
+  ]
+  expect (shift.line.jam_count, replay(shift.journal, 1800, [:sent_at_once]).jam_count) == (3, 2)
+}
+
+test "a replay has the random jams that really happened, and no others" {
+  var shift = Scenario.challenge.open()
+  run_until(edit shift, 5, 0)
+  expect losses.total(shift.line) == 2350
+  expect rows(shift) == [
+    (:mechanic_at_each, 2280, 243),
+    (:sent_at_once, 2110, 226),
+    (:no_jams(:rinser), 70, 0),
+    (:no_jams(:labeler), 0, 36),
+  ]
+}
+
+test "orders that have had no time to act all tie, and go in line order" {
+  var shift = Scenario.challenge.open()
+  for station in Station.all.reversed() {
+    shift.follow(:set_speed(station, :easy))
+    shift.follow(:jam(station))
+  }
+
+  expect rows(shift).all(row => row.1 == 0 and row.2 == 0)
+  expect rows(shift).map(row => row.0) == [
+    :no_jams(:rinser), :usual_speed(:rinser), :no_jams(:filler), :usual_speed(:filler),
+    :no_jams(:capper), :usual_speed(:capper), :no_jams(:labeler), :usual_speed(:labeler),
+    :no_jams(:packer), :usual_speed(:packer), :sent_at_once, :mechanic_at_each,
+  ]
+}
