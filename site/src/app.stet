@@ -11,6 +11,7 @@ import ./panels/scenarios { Scenarios }
 import ./panels/stoppage_log { StoppageLog, stoppage_summary }
 import ./panels/timeline { Timeline }
 import ./panels/verdict { Verdict }
+import ./panels/worth_fixing { WorthFixing, study_summary }
 import ./rules/plant { Station }
 import ./scene/scene { Scene }
 import ./session
@@ -58,6 +59,11 @@ view Page() {
       <Panel title="It all adds up" note="Every bottle, and every idle second">
         <Balances line={session.shift.line}/>
       </Panel>
+      <div class="across">
+        <Panel title="What's worth fixing" note={study_summary(session.study)}>
+          <WorthFixing study={session.study}/>
+        </Panel>
+      </div>
       <Panel title="How trouble spreads" note="Up to the last five minutes">
         <Timeline shift={session.shift}/>
       </Panel>

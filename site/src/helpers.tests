@@ -33,3 +33,18 @@ pub fn text(tab: BrowserTab, selector: Str) -> Text {
   expect found.size == 1
   found[0]
 }
+
+pub fn replay(tab: BrowserTab) {
+  tab.click("Replay the shift")
+  wait(250ms)
+}
+
+// The moment that "What's worth fixing" is for.
+pub fn moment(tab: BrowserTab) -> Text { text(tab, ".across .note") }
+
+// Each fix and its gain, with the difference in packed bottles in brackets.
+pub fn fix_rows(tab: BrowserTab) -> List<Text> {
+  names = tab.texts(css(".fixes .fix"))
+  (gains, packed) = (tab.texts(css(".fixes .gain")), tab.texts(css(".fixes .packed")))
+  List.filled_by(names.size, at => "{names[at]} {gains[at]} ({packed[at]})")
+}

@@ -1,6 +1,8 @@
 // Each tab's shift, and the clock that drives the one that's on the screen.
 import ./best_score
+import ./replays
 import ./rules/challenge
+import ./rules/gains { Recording }
 import ./rules/losses
 import ./rules/plant { ticks_per_second }
 import ./rules/scenario { Scenario }
@@ -35,6 +37,7 @@ pub live recent_shift = @tabs[@open].recent_shift
 pub live is_playing = @tabs[@open].is_playing
 pub live time_scale = @tabs[@open].time_scale
 pub live tick_fraction = @tabs[@open].tick_fraction
+pub live study = replays.studies.get(@scenario)
 pub live is_over = @scenario == :challenge and @shift.line.ticks() >= challenge.length
 
 task keep_time {
@@ -80,7 +83,10 @@ pub fn choose(chosen: Scenario) { @scenario = chosen }
 pub fn start_over() {
   @tabs[@open] = Tab(@scenario)
   @shows_report = false
+  replays.forget(@scenario)
 }
+
+pub fn replay_shift() { replays.start(@scenario, Recording(@shift)) }
 
 pub fn give(order: Order) {
   if @is_over { return }
