@@ -5,6 +5,7 @@ import ./rules/challenge
 import ./rules/gains { Recording }
 import ./rules/losses
 import ./rules/plant { ticks_per_second }
+import ./rules/replay { Fix }
 import ./rules/scenario { Scenario }
 import ./rules/shift { Order, Shift }
 
@@ -87,6 +88,8 @@ pub fn start_over() {
 }
 
 pub fn replay_shift() { replays.start(@scenario, Recording(@shift)) }
+
+pub fn set_ticked(fix: Fix, is_ticked: Bool) { replays.set_ticked(@scenario, fix, is_ticked) }
 
 pub fn give(order: Order) {
   if @is_over { return }

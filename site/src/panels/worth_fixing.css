@@ -5,7 +5,9 @@
 .fixes, .fixes :global(:is(table, thead, tr, th, td)) { background: var(--card) }
 .fixes :global(th:nth-child(2)) { width: 60% }
 .fixes :global(th:nth-child(3)) { width: 5rem }
-.badge { margin-inline-start: .6rem }
+.choice { display: flex; flex-wrap: wrap; align-items: center; gap: 0 .6rem }
+.choice label { min-height: 1.75rem }
+.together { margin: .7rem 0 0; padding: .55rem .75rem; border-radius: var(--radius); background: var(--muted) }
 .measure { display: grid; grid-template-columns: 1fr 4rem; align-items: center; gap: .15rem .7rem }
 .track { position: relative; height: 1.2rem }
 .bar { position: absolute; inset-block: 0; min-width: 3px; border-radius: 2px; background: var(--running) }

@@ -3,10 +3,13 @@ import fields
 import icons { Icon }
 import extra/data_table
 import ../figures { clock_time, percent, signed_decimal, signed_whole }
-import ../replays { Study }
-import ../rules/gains { Row }
+import ../replays { Answer, Study }
+import ../rules/gains { Gain, Row }
 import ../rules/replay { Fix }
 import ../session
+
+pub const unavailable_notice =
+  "The replay couldn't be started. Check your connection, and try again."
 
 pub view WorthFixing(study: Study?) {
   <div class="ask">
@@ -17,16 +20,18 @@ pub view WorthFixing(study: Study?) {
       match study?.rows {
         none => "See what each fix would have gained, from 0:00 to now."
         some(:awaited) => <Busy/>
-        some(
-          :unavailable
-        ) => "The replays couldn't be started. Check your connection, and try again."
+        some(:unavailable) => "{unavailable_notice}"
         some(:ready(rows))
           if rows.is_empty() => "No fix applies. Nothing had jammed, and no speed had been changed."
         some(:ready(_)) => "A gain is the lost output that one fix would have saved by itself."
       }
     </p>
   </div>
-  if study?.rows is some(:ready(rows)) and not rows.is_empty() { <Gains rows={rows}/> }
+
+  some(Study { rows: :ready(rows), ticked, together, .. }) = study else return
+
+  if rows.size >= 1 { <Gains rows={rows} ticked={ticked}/> }
+  if rows.size >= 2 { <Together answer={together}/> }
 }
 
 pub view Busy() {
@@ -34,37 +39,66 @@ pub view Busy() {
   " Replaying…"
 }
 
-pub data Entry { name: Text, gain: Int, packed: Int }
+pub data Entry { fix: Fix, gain: Int, packed: Int }
 pub Entry is fields.Fields
 
-view Gains(rows: [Row]) {
+view Gains(rows: [Row], ticked: [Fix]) {
   live columns = [
-    data_table.column("name", "Fix", sortable: false, cell_class: "wrap"),
+    data_table.column("name", "Fix", cell_class: "wrap", has_data: false),
     data_table.column("gain", "Gain", sortable: false),
     data_table.column("packed", "Packed", sortable: false),
   ]
-  live entries = rows.map(row => Entry {
-    name: fix_name(row.fix),
-    gain: row.gain.tenths,
-    packed: row.gain.packed,
-  })
-
-  live table = data_table.table(@entries, entry => entry.name, @columns)
+  live entries =
+    rows.map(row => Entry { fix: row.fix, gain: row.gain.tenths, packed: row.gain.packed })
+  live table = data_table.table(@entries, entry => fix_name(entry.fix), @columns)
 
   <data_table.Table table={@table} label="Fixes" class="fixes" cards={false}>
     view cell(entry, field) {
       match field {
-        "name" => {
-          <span class="fix">{entry.name}</span>
-          if entry.gain < 0 { <span class="badge danger">"Does worse"</span> }
-        }
+        "name" => <Choice
+          fix={entry.fix}
+          is_ticked={ticked.has(entry.fix)}
+          does_worse={entry.gain < 0}
+        />
         "gain" => <GainBar tenths={entry.gain} rows={rows}/>
-        else => <span class="packed" class.worse={entry.packed < 0}>
-          {signed_whole(entry.packed)}
-        </span>
+        else => <Packed difference={entry.packed}/>
       }
     }
   </data_table.Table>
+}
+
+view Choice(fix: Fix, is_ticked: Bool, does_worse: Bool) {
+  <span class="choice">
+    <label>
+      <input type="checkbox" checked={is_ticked} on.change={session.set_ticked(fix, checked)}/>
+      <span class="fix">{fix_name(fix)}</span>
+    </label>
+    if does_worse { <span class="badge danger">"Does worse"</span> }
+  </span>
+}
+
+view Packed(difference: Int) {
+  <span class="packed" class.worse={difference < 0}>{signed_whole(difference)}</span>
+}
+
+view Together(answer: Answer<Gain>?) {
+  <p class="together" role="status">
+    if answer is not none { <b>"Together: "</b> }
+    match answer {
+      none => <span class="muted">
+        "Gains don't add up. Tick two or more to replay them as one."
+      </span>
+      some(:awaited) => <Busy/>
+      some(:unavailable) => "{unavailable_notice}"
+      some(:ready(gain)) => {
+        "gain "
+        <b class.worse={gain.tenths < 0}>{signed_decimal(gain.tenths)}</b>
+        ", packed "
+        <Packed difference={gain.packed}/>
+        if gain.tenths < 0 { " " <span class="badge danger">"Does worse"</span> }
+      }
+    }
+  </p>
 }
 
 // All the bars share one scale and one zero. A gain goes right from there, and a loss goes left.

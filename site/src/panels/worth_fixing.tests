@@ -1,4 +1,4 @@
-import test_tabs { BrowserTab, css, wait }
+import test_tabs { BrowserTab, becomes_true, css, wait }
 import ../helpers { open_clean_line, open_paused, play, text, fix_rows, moment, replay }
 
 with test_tabs
@@ -21,6 +21,15 @@ fn replay_the_bad_morning() -> BrowserTab {
   tab
 }
 
+const no_together = "Gains don't add up. Tick two or more to replay them as one."
+
+// Ticks or unticks these rows, and returns what "Together" then says.
+fn toggle(tab: BrowserTab, names: [Str]) -> Text {
+  for name in names { tab.click(name) }
+  wait(250ms)
+  text(tab, ".together")
+}
+
 test "the panel says when no fix applies, and makes it plain when one does worse" {
   set_time_limit(120s)
   tab = open_clean_line()
@@ -41,6 +50,7 @@ test "the panel says when no fix applies, and makes it plain when one does worse
   // The scale runs from −3.0 to 14.7, so zero is 17% of the way along.
   expect tab.attribute(css(".fixes tr:nth-child(1) .bar"), "style") == "left: 17%; width: 83%;"
   expect tab.attribute(css(".fixes .worse .bar"), "style") == "left: 0%; width: 17%;"
+  expect toggle(tab, ["Capper at 75", "Labeler at 75"]) == "Together: gain 165.0, packed +177"
 }
 
 test "the filler's fix is to stay at 60" {
@@ -50,13 +60,18 @@ test "the filler's fix is to stay at 60" {
   tab.type("Filler speed", "3")
   play(tab, 90)
   replay(tab)
-  expect fix_rows(tab) == ["Filler at 60 20.0 (+20)"]
+  expect fix_rows(tab) == ["Filler at 60 20.0 (+20)"] and tab.count(css(".together")) == 0
 }
 
 test "a tab's panel keeps to its moment, until it's renewed or the tab is started over" {
   tab = replay_the_bad_morning()
   expect fix_rows(tab) == bad_morning_rows
   expect tab.texts(css(".cost"))[2..] == ["11.5 bottles", "Absorbed"]
+  mechanics = ["Mechanic sent at once", "A mechanic at every machine"]
+  expect toggle(tab, mechanics) == "Together: gain 23.5, packed +24"
+  expect toggle(tab, mechanics) == no_together
+  expect toggle(tab, ["No rinser jams"]) == no_together
+  expect toggle(tab, ["No packer jams"]) == "Together: gain 21.0, packed +22"
   tab.click("Clean line")
   expect moment(tab) == "Not replayed yet" and fix_rows(tab).is_empty()
   tab.click("Start over")
@@ -65,10 +80,15 @@ test "a tab's panel keeps to its moment, until it's renewed or the tab is starte
   tab.click("Jam the filler")
   play(tab, 60)
   expect moment(tab) == "Up to 5:00" and fix_rows(tab) == bad_morning_rows
+  expect tab.is_checked("No rinser jams") and not tab.is_checked("No filler jams")
+  expect text(tab, ".together") == "Together: gain 21.0, packed +22"
+  _ = toggle(tab, ["No labeler jams", "Capper at 75", "No filler jams"])
+  expect toggle(tab, mechanics) == "Together: gain 35.5, packed +36"
 
   replay(tab)
   expect moment(tab) == "Up to 6:00" and fix_rows(tab).size == 7
-  expect fix_rows(tab) != bad_morning_rows
+  expect fix_rows(tab) != bad_morning_rows and text(tab, ".together") == no_together
+  expect not tab.texts(css(".fixes .fix")).any(name => tab.is_checked(name))
   tab.click("Start over")
   expect moment(tab) == "Not replayed yet" and fix_rows(tab).is_empty()
 }
@@ -89,4 +109,55 @@ test "an answer that's on its way goes to the tab that asked, unless that's star
   expect moment(tab) == "Up to 0:34" and fix_rows(tab).size == 4
   tab.click("A bad morning")
   expect moment(tab) == "Up to 2:15" and fix_rows(tab).size == 7
+}
+
+test "Together never gives the figures for other ticks, another tab or an earlier replay" {
+  tab = open_paused("A bad morning")
+  replay(tab)
+  tab.click("The late gap")
+  replay(tab)
+  tab.click("No rinser jams")
+  tab.click("Mechanic sent at once")
+  expect text(tab, ".together") == "Together: Replaying…"
+  tab.click("A bad morning")
+  expect toggle(tab, []) == no_together and not tab.is_checked("No rinser jams")
+  tab.click("The late gap")
+  expect text(tab, ".together") == "Together: gain 0.0, packed 0"
+
+  tab.click("A mechanic at every machine")
+  expect text(tab, ".together") == "Together: Replaying…"
+  expect toggle(tab, ["No rinser jams", "Mechanic sent at once"]) == no_together
+
+  tab.click("No rinser jams")
+  replay(tab)
+  expect text(tab, ".together") == no_together
+
+  tab.click("No rinser jams")
+  tab.click("Mechanic sent at once")
+  tab.click("Start over")
+  wait(1s)
+  expect tab.count(css(".together")) == 0
+}
+
+test "the panel works by keyboard, and fits a phone" {
+  tab = open_paused("A bad morning")
+  tab.resize(320, 700)
+  tab.press_in("Replay the shift", "enter")
+  expect becomes_true(10s, () => fix_rows(tab).size == 7)
+  names = tab.texts(css(".fixes .fix"))
+
+  // The table itself is the first stop, since it could scroll.
+  tab.press("tab")
+  for name in names[..2] {
+    tab.press("tab")
+    tab.press("space")
+    expect tab.is_checked(name)
+  }
+
+  expect becomes_true(10s, () => text(tab, ".together").starts_with("Together: gain"))
+  expect tab.is_focused(names[1])
+  expect not tab.overflows_horizontally(css("html"))
+    and not tab.overflows_horizontally(css(".fixes"))
+  tab.press("5")
+  expect text(tab, ".packer .send") == "On her way"
 }
