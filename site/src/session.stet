@@ -73,6 +73,7 @@ fn finish() {
   @tabs[@open].tick_fraction = 0.0
   @shows_report = true
   best_score.record(losses.total(@shift.line))
+  replay_shift()
 }
 
 pub fn show_help(is_shown: Bool) { @shows_help = is_shown }

@@ -2,11 +2,14 @@
 import widgets/dialog
 import ../best_score
 import ../figures { decimal }
+import ../replays { Answer }
 import ../rules/challenge { par }
+import ../rules/gains { Row }
 import ../rules/losses
 import ../rules/shift { Shift }
 import ../session
 import ./loss_chart { LossChart }
+import ./worth_fixing { Busy, fix_name, unavailable_notice }
 
 pub view Report(shift: Shift) {
   live lost = losses.total(shift.line)
@@ -22,11 +25,30 @@ pub view Report(shift: Shift) {
       <div><dt>"Your best"</dt><dd>{decimal(best_score.tenths_lost else @lost)}</dd></div>
     </dl>
     <LossChart line={shift.line}/>
+    if session.study is some(study) { <Advice rows={study.rows}/> }
     <footer>
       <button on.click={session.show_report(false)}>"Look at the line"</button>
       <button class="primary" on.click={session.start_over()}>"Try again"</button>
     </footer>
   </dialog.Dialog>
+}
+
+view Advice(rows: Answer<List<Row>>) {
+  <p class="advice" role="status">
+    match rows {
+      :awaited => <Busy/>
+      :unavailable => "{unavailable_notice}"
+      :ready(ranked) => <b>{advice(ranked)}</b>
+    }
+  </p>
+}
+
+fn advice(rows: [Row]) -> Text {
+  match rows {
+    [first, ..] if first.gain.tenths > 0 =>
+      "“{fix_name(first.fix)}” would have gained the most: {decimal(first.gain.tenths)} bottles."
+    else => "No single fix gains anything."
+  }
 }
 
 fn headline(lost: Int) -> Text {

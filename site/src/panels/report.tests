@@ -1,9 +1,18 @@
 import test_tabs { BrowserTab, css, open_tab, wait }
-import ../helpers { text }
+import ../helpers { fix_rows, moment, replay, text }
+import ../rules/gains { Gain }
 
 expect headline(par - 25) == "You beat par by 2.5 bottles"
 expect headline(par + 30) == "You lost 3.0 bottles more than par"
 expect headline(par) == "You matched par"
+
+fn advice_on(tenths: Int) -> Text {
+  advice([Row { fix: :no_jams(:capper), gain: Gain { tenths, packed: 6 } }])
+}
+
+expect advice_on(1) == "“No capper jams” would have gained the most: 0.1 bottles."
+expect advice_on(each(0, -10)) == "No single fix gains anything."
+expect advice([]) == "No single fix gains anything."
 
 fn open_challenge() -> BrowserTab {
   tab = open_tab("/")
@@ -70,4 +79,50 @@ test "a finished shift is found as it was left, and its report stays closed" wit
   tab.click("Try again")
   tab.click("Clean line")
   expect tab.is_disabled("Jam the packer")
+}
+
+test "the shift is replayed as it ends, and the report names the first fix" with test_tabs {
+  tab = open_challenge()
+  play_to_the_end(tab)
+  expect tab.texts(css(".report dd")) == ["235.0", "66.5", "235.0"]
+  expect text(tab, ".advice")
+    == "“A mechanic at every machine” would have gained the most: 228.0 bottles."
+  tab.click("Look at the line")
+  expect moment(tab) == "Up to 5:00"
+  expect fix_rows(tab) == [
+    "A mechanic at every machine 228.0 (+243)",
+    "Mechanic sent at once 211.0 (+226)",
+    "No rinser jams 7.0 (0)",
+    "No labeler jams 0.0 (+36)",
+  ]
+
+  tab.click("See the shift report")
+  tab.click("Try again")
+  expect moment(tab) == "Not replayed yet" and fix_rows(tab).is_empty()
+}
+
+test "replays along the way change neither the shift, its random jams nor the best score"
+    with test_tabs {
+  set_time_limit(120s)
+  tab = open_challenge()
+  tab.click("16×")
+  tab.click("Play")
+  for _ in 0..12 {
+    wait(1s)
+    replay(tab)
+    for name in tab.texts(css(".fixes .fix")) { tab.click(name) }
+  }
+
+  expect tab.is_checked("No rinser jams") and text(tab, ".target") == "Par is 66.5 bottles lost."
+  wait(10s)
+  with_replays = tab.screen()
+  tab.click("Look at the line")
+  behind_report = tab.screen()
+  tab.reload()
+  tab.click("Five-minute shift")
+  expect text(tab, ".target") == "Par is 66.5 bottles lost. Your best is 235.0."
+  play_to_the_end(tab)
+  expect tab.screen() == with_replays
+  tab.click("Look at the line")
+  expect tab.screen() == behind_report
 }
