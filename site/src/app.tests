@@ -64,6 +64,19 @@ test "the line waits while the help is open" {
   expect text(tab, ".clock") == "2:16"
 }
 
+test "the help explains a gain, and gives a replay's limits" {
+  tab = open_tab("/")
+  tab.click("How it works")
+  for words in [
+    "A gain isn't a charge.",
+    "only the jams that really happened",
+    "doesn't free the mechanic sooner",
+    "still on their way",
+  ] {
+    expect tab.has_text(css(".help"), words)
+  }
+}
+
 test "the keys still work after a slider, or a button that disables itself" {
   tab = open_clean_line()
   tab.click("Jam the capper")

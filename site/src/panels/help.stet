@@ -41,6 +41,20 @@ pub view Help(on.close) {
       "She mends whichever machine she's at, and stays until you send her on. A repair that she "
       "leaves keeps its progress."
     </p>
+    <p>
+      <b>"A gain isn't a charge. "</b>
+      "A charge says what held the filler up at the time. “Replay the shift” plays it again with each "
+      "fix, and the gain is how much less is lost with the other troubles still there. With the "
+      "capper and labeler both at 40, the capper is charged, yet a faster capper packs no more. An "
+      "absorbed jam is free, yet may use up slack that's needed later. Gains don't add up, so tick "
+      "fixes to try them together."
+    </p>
+    <p>
+      <b>"A replay has limits. "</b>
+      "It has only the jams that really happened, however its machines wear. Taking a jam away "
+      "doesn't free the mechanic sooner. A gain counts filled bottles that are still on their way, "
+      "so it can differ from the change in bottles packed."
+    </p>
     <shortcuts.Sheet commands={keys.commands}/>
     <footer><button class="primary" on.click={on.close()}>"Back to the line"</button></footer>
   </dialog.Dialog>
