@@ -1,18 +1,37 @@
 import random { Rng }
 import test_tabs { BrowserTab, css, open_tab, wait }
+import ./helpers { replay }
 import ./rules/plant { Station }
 
 with test_tabs
 
 type Move = click(Scenario) | left | right | home | end
-type Deed = jam(Station) | send(Station) | slow(Station) | play_or_pause | faster | start_over
+
+type Deed =
+  | jam(Station)
+  | send(Station)
+  | slow(Station)
+  | play_or_pause
+  | faster
+  | start_over
+  | replay
+  | tick
 
 fn pick<T: Copy + Owned>(edit rng: Rng, choices: [T]) -> T { choices[rng.below(choices.size)] }
 
 fn draw_visit(edit rng: Rng) -> (Deed, Move) {
   station = pick(edit rng, Station.all)
   chosen = pick(edit rng, Scenario.all)
-  deeds = [Deed.jam(station), :send(station), :slow(station), :play_or_pause, :faster, :start_over]
+  deeds = [
+    Deed.jam(station),
+    :send(station),
+    :slow(station),
+    :play_or_pause,
+    :faster,
+    :start_over,
+    :replay,
+    :tick,
+  ]
   (pick(edit rng, deeds), pick(edit rng, [Move.click(chosen), :left, :right, :home, :end]))
 }
 
@@ -33,6 +52,12 @@ fn act(tab: BrowserTab, deed: Deed) {
     :play_or_pause => tab.press("p")
     :faster => tab.click("16×")
     :start_over => tab.click("Start over")
+    :replay => replay(tab)
+    :tick => {
+      if tab.count(css(".fixes")) == 0 { replay(tab) }
+      for name in tab.texts(css(".fixes .fix")) { tab.click(name) }
+      wait(250ms)
+    }
   }
 }
 

@@ -1,5 +1,6 @@
 import test_tabs { BrowserTab, becomes_true, css, wait }
 import ../helpers { open_clean_line, open_paused, play, text, fix_rows, moment, replay }
+import ../rules/plant { Station }
 
 with test_tabs
 
@@ -160,4 +161,34 @@ test "the panel works by keyboard, and fits a phone" {
     and not tab.overflows_horizontally(css(".fixes"))
   tab.press("5")
   expect text(tab, ".packer .send") == "On her way"
+}
+
+test "a two-hour shift is replayed while another tab runs" {
+  set_time_limit(10m)
+  tab = open_clean_line()
+  for station in Station.all {
+    tab.type("{station.title} speed", "2")
+    tab.click("Jam the {station.name}")
+    tab.press("{Int(station) + 1}")
+    play(tab, 20)
+  }
+
+  tab.click("16×")
+  tab.click("Play")
+  wait(450s)
+  tab.click("Replay the shift")
+  asked_at = moment(tab)
+  expect asked_at.starts_with("Up to 122:") and text(tab, ".progress") == "Replaying…"
+  tab.click("The late gap")
+  wait(2.6s)
+  expect text(tab, ".clock") == "0:42"
+    and moment(tab) == "Not replayed yet"
+    and fix_rows(tab).is_empty()
+  tab.click("Clean line")
+  expect moment(tab) == asked_at and fix_rows(tab).size == 12
+
+  tab.click("Replay the shift")
+  tab.click("Start over")
+  wait(2s)
+  expect moment(tab) == "Not replayed yet" and fix_rows(tab).is_empty()
 }
