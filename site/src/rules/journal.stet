@@ -15,3 +15,72 @@ pub fn Change.make(self, edit line: Line) {
     :mend(station) => line.mend(station)
   }
 }
+
+// This very line is what comes of a new one, if each of these changes is made at its tick.
+pub spec fn tells_of(entries: [Entry], line: Line) -> Bool {
+  opaque
+
+  runs_to(entries, age(line)) and identical(retold(entries, age(line)), some(line))
+}
+
+// The line's ticks, as a sum that can't overflow.
+pub spec fn age(line: Line) -> Int { line.worked + line.idle }
+
+// The entries are in order, and none is later than `end`.
+pub spec fn runs_to(entries: [Entry], end: Int) -> Bool {
+  end >= 0
+    and (every entry in entries { 0 <= entry.tick <= end })
+    and every at in 1..entries.size { entries[at - 1].tick <= entries[at].tick }
+}
+
+spec fn retold(entries: [Entry], ticks: Int) -> Line? {
+  decreases entries.size + max(ticks, 0)
+
+  if entries.last() is some(last) and last.tick >= ticks {
+    return changed(try retold(entries[..entries.size - 1], ticks), last.change)
+  }
+
+  if ticks <= 0 { started() } else { ticked(try retold(entries, ticks - 1)) }
+}
+
+// These run the line's own code for a claim, to which a call that doesn't return gives none.
+pub fn started() -> Line? { Line() }
+
+pub fn ticked(line: Line) -> Line? {
+  var next = line
+  next.tick()
+  next
+}
+
+pub fn changed(line: Line, change: Change) -> Line? {
+  var next = line
+  change.make(edit next)
+  next
+}
+
+pub proof fn starts_empty(line: Line) {
+  require identical(started(), some(line))
+  claim tells_of([], line)
+}
+
+pub proof fn needs_no_entry_for_a_tick(entries: [Entry], before: Line, after: Line) {
+  require tells_of(entries, before), identical(ticked(before), some(after))
+  claim tells_of(entries, after)
+}
+
+pub proof fn follows_a_change(entries: [Entry], before: Line, after: Line) {
+  require entries.size > 0, tells_of(entries[..entries.size - 1], before)
+  require entries[entries.size - 1].tick == age(before)
+  require identical(changed(before, entries[entries.size - 1].change), some(after))
+  claim tells_of(entries, after)
+}
+
+pub proof fn is_in_order(entries: [Entry], line: Line) {
+  require tells_of(entries, line)
+  claim runs_to(entries, age(line))
+}
+
+pub proof fn tells_of_one_line(entries: [Entry], line: Line, other: Line) {
+  require tells_of(entries, line), tells_of(entries, other), age(line) == age(other)
+  claim identical(line, other)
+}

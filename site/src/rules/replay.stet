@@ -1,8 +1,9 @@
 // A shift played again from its journal, with some of its troubles put right.
-import ./journal { Change, Entry }
+import ./journal { Change, Entry, age, runs_to, tells_of }
 import ./line { Line }
 import ./mechanic { Mechanic }
 import ./plant { Station }
+import ./shift { Shift }
 
 pub type Fix = no_jams(Station) | usual_speed(Station) | sent_at_once | mechanic_at_each
 
@@ -23,11 +24,34 @@ fn still_happens(change: Change, fixes: [Fix]) -> Bool {
 }
 
 // The line as it would have stood after `ticks`, with all of these fixes.
-pub fn replay(journal: [Entry], ticks: Int, fixes: [Fix]) -> Line {
+pub fn replay(entries: [Entry], ticks: Int, fixes: [Fix]) -> Line {
+  // A replay with no fix is the shift itself, down to each bottle and each charge.
+  claim every shift: Shift {
+    if fixes.is_empty() and entries == shift.journal and ticks == age(shift.line) {
+      identical(result, shift.line)
+    }
+  } by {
+    journal.is_in_order(entries, shift.line)
+    journal.tells_of_one_line(entries, result, shift.line)
+  }
+
   var line = Line(), crew = crew_for(fixes)
-  for entry in journal {
+  proof journal.starts_empty(line)
+  for at, entry in entries {
+    invariant if runs_to(entries, ticks) {
+      age(line) == (if at == 0 { 0 } else { entries[at - 1].tick })
+    }
+
+    invariant if runs_to(entries, ticks) and fixes.is_empty() {
+      crew is :as_it_was and tells_of(entries[..at], line)
+    }
+
     crew.run_until(edit line, entry.tick)
+    spec before = line
     if still_happens(entry.change, fixes) { entry.change.make(edit line) }
+    proof if runs_to(entries, ticks) and fixes.is_empty() {
+      journal.follows_a_change(entries[..at + 1], before, line)
+    }
   }
 
   crew.run_until(edit line, ticks)
@@ -35,9 +59,29 @@ pub fn replay(journal: [Entry], ticks: Int, fixes: [Fix]) -> Line {
 }
 
 fn Crew.run_until(edit self, edit line: Line, end: Int) {
-  for _ in line.ticks()..end {
+  claim age(line) == max(age(old line), end)
+  claim if old self is :as_it_was { self is :as_it_was and has_only_run(old line, line) }
+
+  for tick in line.ticks()..end {
+    invariant age(line) == tick
+    invariant if old self is :as_it_was { self is :as_it_was and has_only_run(old line, line) }
+
+    spec before = line
     line.tick()
+    prove every entries: [Entry] {
+      if tells_of(entries, before) { tells_of(entries, line) }
+    } by {
+      journal.needs_no_entry_for_a_tick(entries, before, line)
+    }
+
     @work(edit line)
+  }
+}
+
+// Only time has passed, so a journal that told of the line before still does.
+spec fn has_only_run(before: Line, after: Line) -> Bool {
+  every entries: [Entry] {
+    if tells_of(entries, before) { tells_of(entries, after) }
   }
 }
 

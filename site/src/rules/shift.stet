@@ -45,6 +45,8 @@ pub type Shift {
   wear: List<Wear>,
 }
   claim is_in_step(@line)
+  // The journal has all that was done to the line.
+  claim journal.tells_of(@journal, @line)
   // The log only has jams that have happened, so one that it calls absorbed is over for good.
   claim every stoppage in @stoppages {
     stoppage.jam.jam is some(number) and number <= @line.jam_count
@@ -83,22 +85,24 @@ pub fn Shift.follow(edit self, order: Order) {
   }
 
   match order {
-    :set_speed(station, speed) => @set_speed(station, speed)
+    :set_speed(station, speed) => {
+      old_speed = @line.machine(station).speed
+      @line.set_speed(station, speed)
+      if @line.machine(station).speed != old_speed {
+        @journal.push(Entry { tick: @line.ticks(), change: :set_speed(station, speed) })
+        proof journal.follows_a_change(@journal, old @line, @line)
+      }
+    }
     :jam(station) => @jam(station)
     :send_mechanic(station) => @mechanic.send_to(station)
     :allow_breakdowns(are_allowed) => @has_breakdowns = are_allowed
   }
 }
 
-fn Shift.set_speed(edit self, station: Station, speed: Speed) {
-  if speed == @line.machine(station).speed or speed.cycle < station.top_speed().cycle { return }
-  @line.set_speed(station, speed)
-  @journal.push(Entry { tick: @line.ticks(), change: :set_speed(station, speed) })
-}
-
 fn Shift.jam(edit self, station: Station) {
   jam = @line.jam(station) else return
   @journal.push(Entry { tick: @line.ticks(), change: :jam(station) })
+  proof journal.follows_a_change(@journal, old @line, @line)
   grace = ticks_of_grace(@line, station) else forecast.horizon
   slack = grace - @line.machine(station).ticks_to_finish()
   @stoppages.push(Stoppage { jam, began: @line.ticks(), slack })
@@ -120,15 +124,27 @@ pub fn Shift.tick(edit self) {
   }
 
   @line.tick()
+  proof journal.needs_no_entry_for_a_tick(@journal, old @line, @line)
+  spec run = @line
   @watch_line()
-  post = @mechanic.post
-  was_jammed = @line.machine(post).jam is not none
-  @mechanic.tick(edit @line)
-  if was_jammed and @line.machine(post).jam is none {
-    @journal.push(Entry { tick: @line.ticks(), change: :mend(post) })
-  }
-
+  work_and_note_repair(edit @mechanic, edit @line, edit @journal)
   if @has_breakdowns { @wear_machines() }
+
+  // All that Line.tick claims still holds, since only jams have come and gone since then.
+  prove blame.is_same_moment(run, @line) and blame.has_same_speeds(run, @line)
+}
+
+fn work_and_note_repair(edit mechanic: Mechanic, edit line: Line, edit entries: List<Entry>) {
+  proved require journal.tells_of(entries, line)
+  claim journal.tells_of(entries, line)
+
+  post = mechanic.post
+  was_jammed = line.machine(post).jam is not none
+  mechanic.tick(edit line)
+  if was_jammed and line.machine(post).jam is none {
+    entries.push(Entry { tick: line.ticks(), change: :mend(post) })
+    proof journal.follows_a_change(entries, old line, line)
+  }
 }
 
 fn Shift.watch_line(edit self) {
