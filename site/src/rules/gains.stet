@@ -23,6 +23,9 @@ pub fn Recording.new(shift: Shift) -> Recording {
 }
 
 pub fn Recording.gain(self, fixes: [Fix]) -> Gain {
+  // No fix is ever said to save more than was lost.
+  claim result.tenths <= @tenths_lost
+
   line = replay(@journal, @ticks, fixes)
   Gain { tenths: @tenths_lost - losses.total(line), packed: line.packed - @packed }
 }
@@ -34,6 +37,8 @@ const all_fixes: List<Fix> = Station.all.flat_map(station => [
 ]) + [:sent_at_once, :mechanic_at_each]
 
 fn Recording.calls_for(self, fix: Fix) -> Bool {
+  claim result == applies(@journal, fix)
+
   @journal.any(entry => match entry.change {
     :set_speed(station, _) => fix == :usual_speed(station)
     :jam(station) => fix == :no_jams(station) or fix is :sent_at_once | :mechanic_at_each
@@ -43,11 +48,54 @@ fn Recording.calls_for(self, fix: Fix) -> Bool {
 
 // A row for each fix that applies, with the largest gain first.
 pub fn Recording.ranked(self) -> List<Row> {
+  claim every fix: Fix {
+    result.count(row => row.fix == fix) == if applies(@journal, fix) { 1 } else { 0 }
+  }
+
+  claim every row in result { row.gain == @gain([row.fix]) }
+  claim every at in 1..result.size {
+    (above, below) = (result[at - 1], result[at])
+    above.gain.tenths > below.gain.tenths
+      or (above.gain.tenths == below.gain.tenths
+        and place_in_tie(above.fix) < place_in_tie(below.fix))
+  }
+
   var rows = List<Row>()
-  for fix in all_fixes {
+  for at, fix in all_fixes {
+    invariant every other: Fix {
+      rows.count(row => row.fix == other)
+        == if place_in_tie(other) < at and applies(@journal, other) { 1 } else { 0 }
+    }
+
+    invariant every row in rows { place_in_tie(row.fix) < at and row.gain == @gain([row.fix]) }
+    invariant every later in 0..rows.size {
+      every earlier in 0..later {
+        place_in_tie(rows[earlier].fix) < place_in_tie(rows[later].fix)
+      }
+    }
+
     if @calls_for(fix) { rows.push(Row { fix, gain: @gain([fix]) }) }
   }
 
   rows.sort_by(row => -row.gain.tenths)
   rows
+}
+
+spec fn applies(journal: [Entry], fix: Fix) -> Bool {
+  any entry in journal {
+    match fix {
+      :no_jams(station) => entry.change == :jam(station)
+      :usual_speed(station) => entry.change is :set_speed(changed, _) and changed == station
+      :sent_at_once | :mechanic_at_each => entry.change is :jam(_)
+    }
+  }
+}
+
+spec fn place_in_tie(fix: Fix) -> Int {
+  match fix {
+    :no_jams(station) => 2 * Int(station)
+    :usual_speed(station) => 2 * Int(station) + 1
+    :sent_at_once => 10
+    :mechanic_at_each => 11
+  }
 }

@@ -52,6 +52,11 @@ pub fn Mechanic.tick(edit self, edit line: Line) {
       or line.machine(station).jam == (old line).machine(station).jam
   }
 
+  // She never starts a jam.
+  claim every station: Station {
+    if (old line).machine(station).jam is none { line.machine(station).jam is none }
+  }
+
   // She takes a pace toward her post, or else puts a tick into its repair, which the last ends.
   claim @post == old @post and @paces_to(@post) == max(old @paces_to(@post) - 1, 0)
   spec work = old @work_left(@post) - (if old @is_mending(line) { 1 } else { 0 })

@@ -1,8 +1,9 @@
 // A shift played again from its journal, with some of its troubles put right.
+import ./blame
 import ./journal { Change, Entry, age, runs_to, tells_of }
 import ./line { Line }
 import ./mechanic { Mechanic }
-import ./plant { Station }
+import ./plant { Cause, Station }
 import ./shift { Shift }
 
 pub type Fix = no_jams(Station) | usual_speed(Station) | sent_at_once | mechanic_at_each
@@ -35,9 +36,12 @@ pub fn replay(entries: [Entry], ticks: Int, fixes: [Fix]) -> Line {
     journal.tells_of_one_line(entries, result, shift.line)
   }
 
+  claim is_fixed(result, fixes)
+
   var line = Line(), crew = crew_for(fixes)
   proof journal.starts_empty(line)
   for at, entry in entries {
+    invariant is_fixed(line, fixes)
     invariant if runs_to(entries, ticks) {
       age(line) == (if at == 0 { 0 } else { entries[at - 1].tick })
     }
@@ -58,12 +62,37 @@ pub fn replay(entries: [Entry], ticks: Int, fixes: [Fix]) -> Line {
   line
 }
 
+// A machine that's spared its jams has never been broken, and one that's kept to its speed is at
+// 75, or the filler at 60.
+spec fn is_fixed(line: Line, fixes: [Fix]) -> Bool {
+  every station: Station {
+    usual = if station == :filler { 60 } else { 75 }
+    (if fixes.has(:no_jams(station)) { has_never_jammed(line, station) })
+      and (if fixes.has(:usual_speed(station)) {
+        line.machine(station).speed.per_minute() == usual
+      })
+  }
+}
+
+spec fn has_never_jammed(line: Line, station: Station) -> Bool {
+  line.machine(station).jam is none and every jam: Cause {
+    if jam.station == station { line.downtime(jam) == 0 }
+  }
+}
+
+spec fn adds_no_trouble(before: Line, after: Line) -> Bool {
+  blame.has_same_speeds(before, after) and every station: Station {
+    if has_never_jammed(before, station) { has_never_jammed(after, station) }
+  }
+}
+
 fn Crew.run_until(edit self, edit line: Line, end: Int) {
+  claim adds_no_trouble(old line, line)
   claim age(line) == max(age(old line), end)
   claim if old self is :as_it_was { self is :as_it_was and has_only_run(old line, line) }
 
   for tick in line.ticks()..end {
-    invariant age(line) == tick
+    invariant age(line) == tick and adds_no_trouble(old line, line)
     invariant if old self is :as_it_was { self is :as_it_was and has_only_run(old line, line) }
 
     spec before = line
@@ -86,13 +115,20 @@ spec fn has_only_run(before: Line, after: Line) -> Bool {
 }
 
 fn Crew.work(edit self, edit line: Line) {
+  claim age(line) == age(old line) and adds_no_trouble(old line, line)
+  claim if old self is :as_it_was { self is :as_it_was and identical(line, old line) }
+
   match edit self {
     :as_it_was => {}
     :one(mechanic) => {
       if oldest_jam(line) is some(station) { mechanic.send_to(station) }
       mechanic.tick(edit line)
     }
-    :one_each(mechanics) => for edit mechanic in mechanics { mechanic.tick(edit line) }
+    :one_each(mechanics) => for edit mechanic in mechanics {
+      invariant age(line) == age(old line) and adds_no_trouble(old line, line)
+
+      mechanic.tick(edit line)
+    }
   }
 }
 
