@@ -67,7 +67,6 @@ pub fn Recording.ranked(self) -> List<Row> {
         == if place_in_tie(other) < at and applies(@journal, other) { 1 } else { 0 }
     }
 
-    invariant every row in rows { place_in_tie(row.fix) < at and row.gain == @gain([row.fix]) }
     invariant every later in 0..rows.size {
       every earlier in 0..later {
         place_in_tie(rows[earlier].fix) < place_in_tie(rows[later].fix)

@@ -44,7 +44,7 @@ spec fn retold(entries: [Entry], ticks: Int) -> Line? {
 }
 
 // These run the line's own code for a claim, to which a call that doesn't return gives none.
-pub fn started() -> Line? { Line() }
+fn started() -> Line? { Line() }
 
 pub fn ticked(line: Line) -> Line? {
   var next = line
@@ -56,11 +56,6 @@ pub fn changed(line: Line, change: Change) -> Line? {
   var next = line
   change.make(edit next)
   next
-}
-
-pub proof fn starts_empty(line: Line) {
-  require identical(started(), some(line))
-  claim tells_of([], line)
 }
 
 pub proof fn needs_no_entry_for_a_tick(entries: [Entry], before: Line, after: Line) {

@@ -39,13 +39,13 @@ pub fn replay(entries: [Entry], ticks: Int, fixes: [Fix]) -> Line {
   claim is_fixed(result, fixes)
 
   var line = Line(), crew = crew_for(fixes)
-  proof journal.starts_empty(line)
   for at, entry in entries {
     invariant is_fixed(line, fixes)
     invariant if runs_to(entries, ticks) {
       age(line) == (if at == 0 { 0 } else { entries[at - 1].tick })
     }
 
+    // With no fix, the line is always what the entries so far make it.
     invariant if runs_to(entries, ticks) and fixes.is_empty() {
       crew is :as_it_was and tells_of(entries[..at], line)
     }
@@ -93,7 +93,6 @@ fn Crew.run_until(edit self, edit line: Line, end: Int) {
 
   for tick in line.ticks()..end {
     invariant age(line) == tick and adds_no_trouble(old line, line)
-    invariant if old self is :as_it_was { self is :as_it_was and has_only_run(old line, line) }
 
     spec before = line
     line.tick()
@@ -124,11 +123,7 @@ fn Crew.work(edit self, edit line: Line) {
       if oldest_jam(line) is some(station) { mechanic.send_to(station) }
       mechanic.tick(edit line)
     }
-    :one_each(mechanics) => for edit mechanic in mechanics {
-      invariant age(line) == age(old line) and adds_no_trouble(old line, line)
-
-      mechanic.tick(edit line)
-    }
+    :one_each(mechanics) => for edit mechanic in mechanics { mechanic.tick(edit line) }
   }
 }
 

@@ -128,6 +128,9 @@ pub fn Shift.tick(edit self) {
   spec run = @line
   @watch_line()
   work_and_note_repair(edit @mechanic, edit @line, edit @journal)
+
+  // This is quicker to prove before wear can jam the same machine again.
+  prove mends_on_time(old self, self)
   if @has_breakdowns { @wear_machines() }
 
   // All that Line.tick claims still holds, since only jams have come and gone since then.
