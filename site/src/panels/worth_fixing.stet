@@ -8,8 +8,7 @@ import ../rules/gains { Gain, Row }
 import ../rules/replay { Fix }
 import ../session
 
-pub const unavailable_notice =
-  "The replay couldn't be started. Check your connection, and try again."
+pub const unavailable_notice = "The replay couldn't be started. Check your connection."
 
 pub view WorthFixing(study: Study?) {
   <div class="ask">
