@@ -313,3 +313,10 @@ pub proof fn charge_follows_the_blame(before: Line, run: Line, after: Line) {
   claim blame.only_calls_slow_machines_slow(before, after)
   claim blame.spares_machines_that_keep_up(after)
 }
+
+// What was charged for a tick is still right once jams have come and gone at its end.
+pub proof fn charge_outlasts_the_jams(before: Line, after: Line, later: Line) {
+  require blame.is_same_moment(after, later), blame.has_same_speeds(after, later)
+  require blame.charges_the_right_jam(before, after)
+  claim blame.charges_the_right_jam(before, later)
+}

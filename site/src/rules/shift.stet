@@ -134,7 +134,7 @@ pub fn Shift.tick(edit self) {
   if @has_breakdowns { @wear_machines() }
 
   // All that Line.tick claims still holds, since only jams have come and gone since then.
-  prove blame.is_same_moment(run, @line) and blame.has_same_speeds(run, @line)
+  proof motion.charge_outlasts_the_jams(old @line, run, @line)
 }
 
 fn work_and_note_repair(edit mechanic: Mechanic, edit line: Line, edit entries: List<Entry>) {
