@@ -318,5 +318,8 @@ pub proof fn charge_follows_the_blame(before: Line, run: Line, after: Line) {
 pub proof fn charge_outlasts_the_jams(before: Line, after: Line, later: Line) {
   require blame.is_same_moment(after, later), blame.has_same_speeds(after, later)
   require blame.charges_the_right_jam(before, after)
+  require blame.charges_the_cover(before, after), blame.only_calls_slow_machines_slow(before, after)
   claim blame.charges_the_right_jam(before, later)
+  claim blame.charges_the_cover(before, later)
+  claim blame.only_calls_slow_machines_slow(before, later)
 }
