@@ -42,7 +42,7 @@ fn Recording.calls_for(self, fix: Fix) -> Bool {
   @journal.any(entry => match entry.change {
     :set_speed(station, _) => fix == :usual_speed(station)
     :jam(station) => fix == :no_jams(station) or fix is :sent_at_once | :mechanic_at_each
-    :mend(_) => false
+    :mend(_) | :undo_jam(_) => false
   })
 }
 

@@ -2,7 +2,7 @@
 import ./line { Line }
 import ./plant { Speed, Station }
 
-pub type Change = set_speed(Station, Speed) | jam(Station) | mend(Station)
+pub type Change = set_speed(Station, Speed) | jam(Station) | mend(Station) | undo_jam(Station)
 
 // The change was made when the line had run for this many ticks.
 pub data Entry { tick: Int, change: Change }
@@ -12,7 +12,7 @@ pub fn Change.make(self, edit line: Line) {
   match self {
     :set_speed(station, speed) => line.set_speed(station, speed)
     :jam(station) => _ = line.jam(station)
-    :mend(station) => line.mend(station)
+    :mend(station) | :undo_jam(station) => line.mend(station)
   }
 }
 

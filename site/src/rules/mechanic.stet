@@ -24,6 +24,8 @@ pub fn Mechanic.new(post: Station) -> Mechanic { Mechanic { post, position: posi
 
 pub fn Mechanic.send_to(edit self, station: Station) { @post = station }
 
+pub fn Mechanic.drop_work(edit self, station: Station) { @work_done[Int(station)] = 0 }
+
 fn Mechanic.paces_to(self, station: Station) -> Int { (position_of(station) - @position).abs() }
 
 pub fn Mechanic.has_arrived(self) -> Bool { @position == position_of(@post) }

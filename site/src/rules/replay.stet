@@ -16,11 +16,15 @@ fn crew_for(fixes: [Fix]) -> Crew {
   if fixes.has(:sent_at_once) { :one(Mechanic(:filler)) } else { :as_it_was }
 }
 
-fn still_happens(change: Change, fixes: [Fix]) -> Bool {
+// `was_dropped` says, for each machine, whether its latest jam found it still jammed in the replay.
+// That only happens where the replay has its own crew, and then an undo mustn't take the older jam.
+fn still_happens(change: Change, fixes: [Fix], was_dropped: [Bool; 5]) -> Bool {
+  has_own_crew = fixes.has(:sent_at_once) or fixes.has(:mechanic_at_each)
   match change {
     :set_speed(station, _) => not fixes.has(:usual_speed(station))
     :jam(station) => not fixes.has(:no_jams(station))
-    :mend(_) => not fixes.has(:sent_at_once) and not fixes.has(:mechanic_at_each)
+    :mend(_) => not has_own_crew
+    :undo_jam(station) => not (has_own_crew and was_dropped[Int(station)])
   }
 }
 
@@ -38,7 +42,7 @@ pub fn replay(entries: [Entry], ticks: Int, fixes: [Fix]) -> Line {
 
   claim is_fixed(result, fixes)
 
-  var line = Line(), crew = crew_for(fixes)
+  var line = Line(), crew = crew_for(fixes), was_dropped = [false; 5]
   for at, entry in entries {
     invariant is_fixed(line, fixes)
     invariant if runs_to(entries, ticks) {
@@ -52,7 +56,15 @@ pub fn replay(entries: [Entry], ticks: Int, fixes: [Fix]) -> Line {
 
     crew.run_until(edit line, entry.tick)
     spec before = line
-    if still_happens(entry.change, fixes) { entry.change.make(edit line) }
+    if entry.change is :jam(station) {
+      was_dropped[Int(station)] = line.machine(station).jam is not none
+    }
+
+    if still_happens(entry.change, fixes, was_dropped) {
+      entry.change.make(edit line)
+      if entry.change is :undo_jam(station) { crew.drop_work(station) }
+    }
+
     proof if runs_to(entries, ticks) and fixes.is_empty() {
       journal.follows_a_change(entries[..at + 1], before, line)
     }
@@ -124,6 +136,14 @@ fn Crew.work(edit self, edit line: Line) {
       mechanic.tick(edit line)
     }
     :one_each(mechanics) => for edit mechanic in mechanics { mechanic.tick(edit line) }
+  }
+}
+
+fn Crew.drop_work(edit self, station: Station) {
+  match edit self {
+    :as_it_was => {}
+    :one(mechanic) => mechanic.drop_work(station)
+    :one_each(mechanics) => mechanics[Int(station)].drop_work(station)
   }
 }
 

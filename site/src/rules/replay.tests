@@ -8,17 +8,22 @@ import ./shift { Order, Shift, outcome }
 type Wait = Int where 0 <= it <= 200
 type Play = [(Order, Wait); 14]
 
-// The machines' speeds and jams as a tick began. The model goes by these, and not by the journal.
-data Frame { speeds: List<Speed>, jams: List<Int?> }
+// The machines' speeds and jams as a tick began, and the jams that had been undone by then. The
+// model goes by these, and not by the journal.
+data Frame { speeds: List<Speed>, jams: List<Int?>, undone: List<Cause> }
 
-fn film(has_breakdowns: Bool, play: Play) -> (Shift, List<Frame>) {
-  var shift = Shift(4), frames = List<Frame>()
+fn film(has_breakdowns: Bool, play: [(Order, Wait)]) -> (Shift, List<Frame>) {
+  var shift = Shift(4), frames = List<Frame>(), undone = List<Cause>()
   shift.follow(:allow_breakdowns(has_breakdowns))
   for (order, wait) in play {
+    if order is :undo_jam(station) and shift.can_undo(station) {
+      undone.push(Cause { station, jam: shift.line.machine(station).jam })
+    }
+
     shift.follow(order)
     for _ in 0..wait {
       speeds = shift.line.machines.map(machine => machine.speed)
-      frames.push(Frame { speeds, jams: shift.line.machines.map(machine => machine.jam) })
+      frames.push(Frame { speeds, jams: shift.line.machines.map(machine => machine.jam), undone })
       shift.tick()
     }
   }
@@ -38,10 +43,20 @@ test "a replay with no fix is the shift itself" (has_breakdowns: Bool, play: Pla
   expect_same_books(replay(shift.journal, shift.line.ticks(), []), shift.line)
 }
 
+// A jam that came and went between two ticks is only among the undone.
+fn station_of(frame: Frame, number: Int) -> Station? {
+  if frame.jams.find(some(number)) is some(at) { return Station.all[at] }
+  frame.undone.first_where(jam => jam.jam == number)?.station
+}
+
 // It has mechanics of its own, who take 2.5 s from one machine to the next.
 fn model(frames: [Frame], fixes: [Fix]) -> Line {
   (is_prompt, is_everywhere) = (fixes.has(:sent_at_once), fixes.has(:mechanic_at_each))
-  var line = Line(), struck = 0, waiting = List<Station>(), position = 25, work = [0; 5]
+  var line = Line(), struck = 0, waiting = List<Station>(), work = [0; 5]
+  var post = Station.filler, position = 25
+
+  // The shift's number for the jam that last struck each machine here.
+  var numbers = [0; 5]
   for frame in frames {
     for at, station in Station.all {
       usual = if station == :filler { Speed.rated } else { Speed.brisk }
@@ -51,23 +66,29 @@ fn model(frames: [Frame], fixes: [Fix]) -> Line {
       )
       is_old_jam_there = frame.jams[at] is some(number) and number <= struck
       if not (is_prompt or is_everywhere or is_old_jam_there) { line.mend(station) }
+      if frame.undone.has(Cause { station, jam: numbers[at] }) {
+        work[at] = 0
+        line.mend(station)
+        waiting.retain(other => other != station)
+      }
     }
 
-    while frame.jams.find(some(struck + 1)) is some(at) {
+    while station_of(frame, struck + 1) is some(station) {
       struck += 1
-      station = Station.all[at]
-      if not fixes.has(:no_jams(station)) and line.jam(station) is not none {
-        waiting.push(station)
-      }
+      if fixes.has(:no_jams(station)) or line.jam(station) is none { continue }
+      numbers[Int(station)] = struck
+      if frame.jams[Int(station)] == struck { waiting.push(station) } else { line.mend(station) }
     }
 
     line.tick()
     var attended = List<Station>()
     if is_everywhere {
       attended = waiting
-    } else if is_prompt and waiting.first() is some(oldest) {
-      if position == Int(oldest) * 25 { attended = [oldest] }
-      position += (Int(oldest) * 25 - position).clamp(-1, 1)
+    } else if is_prompt {
+      // If a jam is undone while she's on her way, she still goes where she was sent.
+      post = waiting.first() else post
+      if position == Int(post) * 25 and waiting.has(post) { attended = [post] }
+      position += (Int(post) * 25 - position).clamp(-1, 1)
     }
 
     for station in attended {
@@ -98,6 +119,37 @@ test "a replay with any fixes agrees with the model" (
   for fixes in choices {
     expect_same_books(replay(shift.journal, frames.size, fixes), model(frames, fixes))
   }
+}
+
+// Drawn orders seldom undo a jam, and hardly ever one that the replay has dropped or is mending.
+test "a replay of many undone jams agrees with the model" (waits: [Wait; 8]) {
+  set_time_limit(120s)
+  orders = [
+    Order.jam(:packer),
+    :jam(:filler),
+    :jam(:filler),
+    :undo_jam(:filler),
+    :jam(:filler),
+    :undo_jam(:packer),
+    :jam(:packer),
+    :undo_jam(:filler),
+  ]
+  (shift, frames) = film(false, List.filled_by(orders.size, at => (orders[at], waits[at])))
+  choices: List<List<Fix>> = [[], [:sent_at_once], [:mechanic_at_each], [:no_jams(:packer)]]
+  for fixes in choices {
+    expect_same_books(replay(shift.journal, frames.size, fixes), model(frames, fixes))
+  }
+}
+
+test "undoing a jam that the replay dropped leaves the older one that's still there" {
+  play: List<(Order, Wait)> = [
+    (:jam(:packer), 0), (:jam(:filler), 70), (:jam(:filler), 10), (:undo_jam(:filler), 200),
+  ]
+  (shift, _) = film(false, play)
+
+  // She's back from the packer after 7.5 + 15 + 7.5 s, and then needs 6 s at the filler.
+  line = replay(shift.journal, 500, [:sent_at_once])
+  expect line.jam_count == 2 and line.downtime(Cause { station: :filler, jam: 2 }) == 360
 }
 
 test "sending the mechanic at once changes nothing in a shift that was played as par is" {

@@ -55,5 +55,6 @@ pub fn Scenario.open(self) -> Shift {
     for _ in 0..ticks_per_second { shift.tick() }
   }
 
+  shift.hand_over()
   shift
 }

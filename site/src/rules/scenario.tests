@@ -180,3 +180,11 @@ test "a slow machine is charged for the slack that an absorbed jam used up" {
   pace = Cause { station: :packer }
   expect shift.line.charged(pace) - spared.line.charged(pace) == 193
 }
+
+test "a jam that a scenario opens with can't be undone" {
+  var shift = each(Scenario.bad_morning, :late_gap, :two_jams).open()
+  jams = shift.line.machines.map(machine => machine.jam)
+  expect jams.any(jam => jam is not none)
+  for station in Station.all { shift.follow(:undo_jam(station)) }
+  expect shift.line.machines.map(machine => machine.jam) == jams
+}

@@ -13,6 +13,7 @@ import ./wear { Wear }
 pub type Order =
   | set_speed(Station, Speed)
   | jam(Station)
+  | undo_jam(Station)
   | send_mechanic(Station)
   | allow_breakdowns(Bool)
 
@@ -36,13 +37,15 @@ pub type Shift {
   pub readonly mechanic: Mechanic = Mechanic(:filler),
   pub readonly lamps: List<Lamp> = Station.all.map(station => Lamp(station)),
   pub readonly stoppages: List<Stoppage> = [],
-  // Each change of speed, jam and repair, in the order that they happened.
+  // Each change of speed, jam, repair and undo, in the order that they happened.
   pub readonly journal: List<Entry> = [],
   pub readonly has_breakdowns: Bool = false,
   pub readonly past_states: List<History<State>> =
     List.filled(Station.all.size, history.empty<State>()),
   pub readonly past_culprits: History<Station> = history.empty<Station>(),
   wear: List<Wear>,
+  // The number of the last jam that the supervisor started in each machine.
+  own_jams: [Int?; 5] = [none; 5],
 }
   claim is_in_step(@line)
   // The journal has all that was done to the line.
@@ -56,8 +59,8 @@ pub type Shift {
   claim every method except [tick] { blame.is_same_moment(old @line, @line) }
   // Only an order changes a speed, so the bottleneck goes by what the supervisor has set.
   claim every method except [follow] { blame.has_same_speeds(old @line, @line) }
-  // A jam stays in its machine unless the mechanic is standing there.
-  claim every method {
+  // But for an order to undo it, a jam stays in its machine unless the mechanic is standing there.
+  claim every method except [follow, undo_jam] {
     every at in 0..5 {
       if (old @line).machines[at].jam is some(number) {
         @line.machines[at].jam == number or @mechanic.position == at * paces_between_machines
@@ -75,11 +78,13 @@ pub fn Shift.new(seed: Int) -> Shift {
 }
 
 pub fn Shift.follow(edit self, order: Order) {
-  // The order is carried out, unless it's for a speed that the machine can't reach.
+  // The order is carried out, unless it's for a speed that the machine can't reach, or a jam that
+  // isn't the supervisor's own.
   claim match order {
     :set_speed(station, speed) =>
       @line.machine(station).speed == speed or (station == :filler and speed.cycle < rated_cycle)
     :jam(station) => @line.machine(station).jam is not none
+    :undo_jam(station) => if old @can_undo(station) { @line.machine(station).jam is none }
     :send_mechanic(station) => @mechanic.post == station
     :allow_breakdowns(are_allowed) => @has_breakdowns == are_allowed
   }
@@ -93,7 +98,11 @@ pub fn Shift.follow(edit self, order: Order) {
         proof journal.follows_a_change(@journal, old @line, @line)
       }
     }
-    :jam(station) => @jam(station)
+    :jam(station) => if @line.machine(station).jam is none {
+      @jam(station)
+      @own_jams[Int(station)] = @line.jam_count
+    }
+    :undo_jam(station) => if @can_undo(station) { @undo_jam(station) }
     :send_mechanic(station) => @mechanic.send_to(station)
     :allow_breakdowns(are_allowed) => @has_breakdowns = are_allowed
   }
@@ -107,6 +116,24 @@ fn Shift.jam(edit self, station: Station) {
   slack = grace - @line.machine(station).ticks_to_finish()
   @stoppages.push(Stoppage { jam, began: @line.ticks(), slack })
 }
+
+// Whether the machine has a jam that the supervisor started herself.
+pub fn Shift.can_undo(self, station: Station) -> Bool {
+  @line.machine(station).jam is some(number) and @own_jams[Int(station)] == number
+}
+
+// The jam leaves the log. The line's books and the journal keep it, since it really happened.
+fn Shift.undo_jam(edit self, station: Station) {
+  jam = Cause { station, jam: @line.machine(station).jam }
+  @line.mend(station)
+  @journal.push(Entry { tick: @line.ticks(), change: :undo_jam(station) })
+  proof journal.follows_a_change(@journal, old @line, @line)
+  @mechanic.drop_work(station)
+  @stoppages.retain(stoppage => stoppage.jam != jam)
+}
+
+// The supervisor takes the shift over as it stands, so the jams that are in it aren't her own.
+pub fn Shift.hand_over(edit self) { @own_jams = [none; 5] }
 
 pub fn Shift.tick(edit self) {
   claim blame.charges_one_tick(old @line, @line)

@@ -224,3 +224,59 @@ test "the journal's jams are those in the log, including the random ones" {
 
   expect logged.size > 1 and shift.journal.filter(entry => entry.change is :jam(_)) == logged
 }
+
+test "an undone jam leaves its machine and the log, and no other jam does" {
+  var shift = running_shift()
+  shift.follow(:jam(:capper))
+  shift.follow(:send_mechanic(:capper))
+  run(edit shift, 200)
+  shift.follow(:jam(:capper))
+  shift.follow(:jam(:packer))
+  shift.follow(:undo_jam(:capper))
+  shift.follow(:undo_jam(:capper))
+  expect Station.all.filter(station => is_jammed(shift, station)) == [:packer]
+  expect shift.stoppages.map(stoppage => (stoppage.jam.station, stoppage.began))
+    == [(:capper, 600), (:packer, 800)]
+}
+
+test "the work on an undone jam is dropped, even if the mechanic has left it" {
+  var shift = running_shift()
+  shift.follow(:jam(:filler))
+  shift.follow(:jam(:capper))
+  run(edit shift, 40)
+  shift.follow(:send_mechanic(:capper))
+  run(edit shift, 55)
+  expect (shift.mechanic.work_left(:filler), shift.mechanic.work_left(:capper)) == (20, 50)
+  shift.follow(:undo_jam(:filler))
+  expect (shift.mechanic.work_left(:filler), shift.mechanic.work_left(:capper)) == (60, 50)
+  expect shift.mechanic.post == :capper
+}
+
+test "the idle time that an undone jam was charged stays charged to it" {
+  var shift = running_shift()
+  shift.follow(:send_mechanic(:packer))
+  shift.follow(:jam(:filler))
+  run(edit shift, 100)
+  shift.follow(:undo_jam(:filler))
+  run(edit shift, 100)
+  expect shift.line.idle == 100 and shift.line.charged(Cause { station: :filler, jam: 1 }) == 100
+  expect shift.stoppages.is_empty()
+}
+
+test "a random jam can't be undone, even after a press of Jam, or where her own jam was before" {
+  var shift = running_shift()
+  shift.follow(:jam(:labeler))
+  shift.follow(:send_mechanic(:labeler))
+  run(edit shift, 300)
+  expect not is_jammed(shift, :labeler)
+  shift.follow(:allow_breakdowns(true))
+  while not is_jammed(shift, :labeler) {
+    for station in Station.all { shift.line.mend(station) }
+    shift.tick()
+  }
+
+  logged = copy shift.stoppages
+  shift.follow(:jam(:labeler))
+  shift.follow(:undo_jam(:labeler))
+  expect is_jammed(shift, :labeler) and shift.stoppages == logged
+}
