@@ -1,5 +1,5 @@
 // What each fix would have gained, found by replaying the shift with it.
-import ./journal { Entry }
+import ./journal { Entry, jams_not_undone }
 import ./losses
 import ./plant { Station }
 import ./replay { Fix, replay }
@@ -39,11 +39,18 @@ const all_fixes: List<Fix> = Station.all.flat_map(station => [
 fn Recording.calls_for(self, fix: Fix) -> Bool {
   claim result == applies(@journal, fix)
 
-  @journal.any(entry => match entry.change {
-    :set_speed(station, _) => fix == :usual_speed(station)
-    :jam(station) => fix == :no_jams(station) or fix is :sent_at_once | :mechanic_at_each
-    :mend(_) | :undo_jam(_) => false
-  })
+  match fix {
+    :no_jams(station) => @has_logged_jam(station)
+    :usual_speed(station) =>
+      @journal.any(entry => entry.change is :set_speed(changed, _) and changed == station)
+    :sent_at_once | :mechanic_at_each => Station.all.any(station => @has_logged_jam(station))
+  }
+}
+
+// Each undo takes one of the machine's jams out of the log.
+fn Recording.has_logged_jam(self, station: Station) -> Bool {
+  @journal.count(entry => entry.change == :jam(station))
+    > @journal.count(entry => entry.change == :undo_jam(station))
 }
 
 // A row for each fix that applies, with the largest gain first.
@@ -81,11 +88,13 @@ pub fn Recording.ranked(self) -> List<Row> {
 }
 
 spec fn applies(journal: [Entry], fix: Fix) -> Bool {
-  any entry in journal {
-    match fix {
-      :no_jams(station) => entry.change == :jam(station)
-      :usual_speed(station) => entry.change is :set_speed(changed, _) and changed == station
-      :sent_at_once | :mechanic_at_each => entry.change is :jam(_)
+  match fix {
+    :no_jams(station) => jams_not_undone(journal, station) > 0
+    :usual_speed(station) => any entry in journal {
+      entry.change is :set_speed(changed, _) and changed == station
+    }
+    :sent_at_once | :mechanic_at_each => any station: Station {
+      jams_not_undone(journal, station) > 0
     }
   }
 }

@@ -150,3 +150,36 @@ test "orders that have had no time to act all tie, and go in line order" {
     :no_jams(:packer), :usual_speed(:packer), :sent_at_once, :mechanic_at_each,
   ]
 }
+
+fn after_a_costly_mistake() -> Shift {
+  var shift = Scenario.clean_line.open()
+  shift.follow(:jam(:capper))
+  run_until(edit shift, 0, 54)
+  shift.follow(:undo_jam(:capper))
+  run_until(edit shift, 2, 0)
+  expect shift.line.idle == 100
+  shift
+}
+
+test "an undone jam brings no row, and an unrelated fix isn't credited with what it cost" {
+  var shift = after_a_costly_mistake()
+  expect rows(shift).is_empty()
+  shift.follow(:jam(:filler))
+  run_until(edit shift, 3, 0)
+  expect shift.line.idle == 160
+
+  // Either mechanic fix mends the capper in time, but one mechanic then has 2.5 s to walk back.
+  expect rows(shift).map(row => (row.0, row.1))
+    == [(:mechanic_at_each, 100), (:sent_at_once, 75), (:no_jams(:filler), 60)]
+}
+
+test "a machine keeps its row for a jam that stays, whether another is undone before or after" {
+  var shift = after_a_costly_mistake()
+  shift.follow(:jam(:capper))
+  shift.follow(:send_mechanic(:capper))
+  run_until(edit shift, 3, 0)
+  shift.follow(:jam(:capper))
+  shift.follow(:undo_jam(:capper))
+  expect rows(shift).map(row => row.0) == [:no_jams(:capper), :sent_at_once, :mechanic_at_each]
+  expect replay(shift.journal, 1800, [:no_jams(:capper)]).downtimes.is_empty()
+}

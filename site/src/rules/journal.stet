@@ -23,6 +23,11 @@ pub spec fn tells_of(entries: [Entry], line: Line) -> Bool {
   runs_to(entries, age(line)) and identical(retold(entries, age(line)), some(line))
 }
 
+pub spec fn jams_not_undone(entries: [Entry], station: Station) -> Int {
+  entries.count(entry => entry.change == :jam(station))
+    - entries.count(entry => entry.change == :undo_jam(station))
+}
+
 // The line's ticks, as a sum that can't overflow.
 pub spec fn age(line: Line) -> Int { line.worked + line.idle }
 
