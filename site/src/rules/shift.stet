@@ -32,6 +32,9 @@ pub data Stoppage {
 // the way to the filler. It's `hidden` if it cost nothing because the filler was idle anyway.
 pub type Outcome = ongoing | closing_in | absorbed | hidden | costly
 
+// A jam that the supervisor started. It hides any random one that falls due while it's there.
+data OwnJam { number: Int, hides_breakdown: Bool = false }
+
 pub type Shift {
   pub readonly line: Line = Line(),
   pub readonly mechanic: Mechanic = Mechanic(:filler),
@@ -44,8 +47,8 @@ pub type Shift {
     List.filled(Station.all.size, history.empty<State>()),
   pub readonly past_culprits: History<Station> = history.empty<Station>(),
   wear: List<Wear>,
-  // The number of the last jam that the supervisor started in each machine.
-  own_jams: [Int?; 5] = [none; 5],
+  // The last one in each machine, which may have gone since.
+  own_jams: [OwnJam?; 5] = [none; 5],
 }
   claim is_in_step(@line)
   // The journal has all that was done to the line.
@@ -100,7 +103,7 @@ pub fn Shift.follow(edit self, order: Order) {
     }
     :jam(station) => if @line.machine(station).jam is none {
       @jam(station)
-      @own_jams[Int(station)] = @line.jam_count
+      @own_jams[Int(station)] = OwnJam { number: @line.jam_count }
     }
     :undo_jam(station) => if @can_undo(station) { @undo_jam(station) }
     :send_mechanic(station) => @mechanic.send_to(station)
@@ -119,7 +122,7 @@ fn Shift.jam(edit self, station: Station) {
 
 // Whether the machine has a jam that the supervisor started herself.
 pub fn Shift.can_undo(self, station: Station) -> Bool {
-  @line.machine(station).jam is some(number) and @own_jams[Int(station)] == number
+  @own_jams[Int(station)] is some(own) and @line.machine(station).jam == own.number
 }
 
 // The jam leaves the log. The line's books and the journal keep it, since it really happened.
@@ -130,6 +133,7 @@ fn Shift.undo_jam(edit self, station: Station) {
   proof journal.follows_a_change(@journal, old @line, @line)
   @mechanic.drop_work(station)
   @stoppages.retain(stoppage => stoppage.jam != jam)
+  if @own_jams[Int(station)] is some(own) and own.hides_breakdown { @wear[Int(station)].put_off() }
 }
 
 // The supervisor takes the shift over as it stands, so the jams that are in it aren't her own.
@@ -220,7 +224,9 @@ fn Shift.wear_machines(edit self) {
   for at, station in Station.all {
     invariant only_adds_jams(old @line, @line)
 
-    if @wear[at].gives_out(@line.machine(station)) { @jam(station) }
+    if not @wear[at].gives_out(@line.machine(station)) { continue }
+    @jam(station)
+    if @can_undo(station) and edit @own_jams[at] is some(own) { own.hides_breakdown = true }
   }
 }
 

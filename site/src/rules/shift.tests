@@ -280,3 +280,50 @@ test "a random jam can't be undone, even after a press of Jam, or where her own 
   shift.follow(:undo_jam(:labeler))
   expect is_jammed(shift, :labeler) and shift.stoppages == logged
 }
+
+// The five-minute shift's luck. Its labeler gives out in the 43rd second, with a bottle in hand.
+fn labeler_about_to_give_out() -> Shift {
+  var shift = Shift(4)
+  shift.follow(:allow_breakdowns(true))
+  loop {
+    before = copy shift
+    shift.tick()
+    if is_jammed(shift, :labeler) { return before }
+  }
+}
+
+fn labeler_jams(shift: Shift) -> List<Int> {
+  shift.stoppages
+    .filter(stoppage => stoppage.jam.station == :labeler)
+    .map(stoppage => stoppage.began)
+}
+
+test "a random jam that falls due during her own can't be dodged by undoing hers" {
+  var shift = labeler_about_to_give_out()
+  shift.follow(:jam(:labeler))
+  run(edit shift, each(1, 50))
+  shift.follow(:undo_jam(:labeler))
+  expect not is_jammed(shift, :labeler)
+
+  // Nor does it help to jam the machine again before the random jam can strike.
+  if each(false, true) {
+    shift.follow(:jam(:labeler))
+    run(edit shift, 20)
+    shift.follow(:undo_jam(:labeler))
+  }
+
+  shift.tick()
+  expect labeler_jams(shift) == [shift.line.ticks()] and not shift.can_undo(:labeler)
+}
+
+test "if her jam is mended, that does for a random one that fell due meanwhile" {
+  var shift = labeler_about_to_give_out()
+  began = shift.line.ticks()
+  shift.follow(:jam(:labeler))
+  shift.follow(:send_mechanic(:labeler))
+  while is_jammed(shift, :labeler) { shift.tick() }
+  shift.follow(:jam(:labeler))
+  shift.follow(:undo_jam(:labeler))
+  run(edit shift, 50)
+  expect labeler_jams(shift) == [began]
+}

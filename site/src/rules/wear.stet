@@ -7,7 +7,7 @@ const shortest_life = 2400
 const longest_life = 9600
 
 // Each machine has its own random numbers, so how one is run doesn't change another's luck.
-pub type Wear { luck: random.Rng, life_left: Int }
+pub type Wear { luck: random.Rng, life_left: Int, is_overdue: Bool = false }
 
 pub fn Wear.new(seed: Int, machine_number: Int) -> Wear {
   var luck = random.stream(seed, machine_number)
@@ -20,7 +20,11 @@ pub fn Wear.new(seed: Int, machine_number: Int) -> Wear {
 // Adds the wear of the machine's last tick, and returns true if that makes it jam.
 pub fn Wear.gives_out(edit self, machine: Machine) -> Bool {
   if machine.activity == :working { @life_left -= machine.speed.wear }
-  if @life_left > 0 { return false }
+  was_overdue = replace(edit @is_overdue, false)
+  if @life_left > 0 { return was_overdue }
   @life_left = @luck.between(shortest_life, longest_life)
   true
 }
+
+// The last jam that fell due couldn't strike, so it does in the next tick.
+pub fn Wear.put_off(edit self) { @is_overdue = true }
