@@ -82,6 +82,9 @@ test "the keys still work after a slider, or a button that disables itself" {
   tab.click("Jam the capper")
   tab.press("3")
   expect text(tab, ".capper .send") == "On her way"
+  tab.click("Send mechanic to the rinser")
+  tab.press("4")
+  expect text(tab, ".labeler .send") == "On her way"
   tab.press_in("Packer speed", "5")
   expect text(tab, ".packer .send") == "On her way"
 }

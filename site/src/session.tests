@@ -8,7 +8,7 @@ with test_tabs
 type Move = click(Scenario) | left | right | home | end
 
 type Deed =
-  | jam(Station)
+  | jam_or_undo(Station)
   | send(Station)
   | slow(Station)
   | play_or_pause
@@ -23,7 +23,7 @@ fn draw_visit(edit rng: Rng) -> (Deed, Move) {
   station = pick(edit rng, Station.all)
   chosen = pick(edit rng, Scenario.all)
   deeds = [
-    Deed.jam(station),
+    Deed.jam_or_undo(station),
     :send(station),
     :slow(station),
     :play_or_pause,
@@ -44,8 +44,9 @@ fn look(tab: BrowserTab) -> (Text, Text?, Text?) {
 
 fn act(tab: BrowserTab, deed: Deed) {
   match deed {
-    :jam(station) => if not tab.is_disabled("Jam the {station.name}") {
-      tab.click("Jam the {station.name}")
+    :jam_or_undo(station) => {
+      button = css(".{station.name} .jam")
+      if not tab.is_disabled(button) { tab.click(button) }
     }
     :send(station) => tab.press("{Int(station) + 1}")
     :slow(station) => tab.type("{station.title} speed", "1")

@@ -9,6 +9,7 @@ import ../session
 pub view MachineCard(shift: Shift, station: Station) {
   live state = shift.lamps[Int(station)].state
   live is_jammed = shift.line.machine(station).jam is not none
+  live can_undo = shift.can_undo(station)
   live is_her_post = shift.mechanic.post == station
 
   <article class="machine {station.name} tone-{@state.name}" aria-label={station.title}>
@@ -22,13 +23,17 @@ pub view MachineCard(shift: Shift, station: Station) {
     </p>
     <SpeedSlider station={station} speed={shift.line.machine(station).speed}/>
     <div class="orders">
+      // One button does both jobs, so that it keeps the keyboard's focus.
       <button
-        aria-label="Jam the {station.name}"
-        disabled={@is_jammed}
-        on.click={session.give(:jam(station))}
+        class="jam"
+        aria-label={
+          if @can_undo { "Undo the {station.name}'s jam" } else { "Jam the {station.name}" }
+        }
+        disabled={@is_jammed and not @can_undo}
+        on.click={session.give(if @can_undo { :undo_jam(station) } else { :jam(station) })}
       >
-        <Icon name={icons.zap}/>
-        "Jam"
+        <Icon name={if @can_undo { icons.undo_2 } else { icons.zap }}/>
+        if @can_undo { "Undo" } else { "Jam" }
       </button>
       <button
         class="send"

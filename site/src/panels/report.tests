@@ -78,7 +78,7 @@ test "a finished shift is found as it was left, and its report stays closed" wit
   tab.click("See the shift report")
   tab.click("Try again")
   tab.click("Clean line")
-  expect tab.is_disabled("Jam the packer")
+  expect tab.is_visible("Undo the packer's jam")
 }
 
 test "the shift is replayed as it ends, and the report names the first fix" with test_tabs {
