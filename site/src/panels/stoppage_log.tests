@@ -73,3 +73,20 @@ test "each tab's log keeps its own order" with test_tabs {
   tab.click("Two jams at once")
   expect tab.texts(times) == ["0:28", "0:33"]
 }
+
+test "undoing the only jam on the log's last page goes back to the page before" with test_tabs {
+  tab = open_clean_line()
+  for machine in ["capper", "filler", "filler", "filler", "filler", "filler"] {
+    tab.click("Jam the {machine}")
+    play(tab, 7)
+  }
+
+  tab.click("Next page")
+  expect tab.texts(css(".stoppages td:nth-child(2)")) == ["0:30"]
+  tab.click("Undo the capper's jam")
+  expect tab.texts(css(".stoppages td:nth-child(2)")) == ["1:05", "0:58", "0:51", "0:44", "0:37"]
+
+  // It stays on that page when the log grows again.
+  tab.click("Jam the packer")
+  expect tab.texts(css(".stoppages td:nth-child(2)")) == ["1:12", "1:05", "0:58", "0:51", "0:44"]
+}

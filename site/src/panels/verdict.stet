@@ -6,7 +6,9 @@ import ../rules/shift { Shift }
 
 pub view Verdict(shift: Shift) {
   live blamed = shift.blamed()
-  live words = if @blamed is some(cause) {
+  live words = if shift.line.stopped_by() is some(jam) and shift.was_undone(jam) {
+    after_undo(jam)
+  } else if @blamed is some(cause) {
     accusation(shift.line, cause)
   } else {
     all_clear(shift.line)
@@ -19,6 +21,18 @@ pub view Verdict(shift: Shift) {
     " "
     <span>{@words.1}</span>
   </p>
+}
+
+// Only a rinser's jam stops the filler once it's undone. Any other is seen here until the next
+// tick.
+fn after_undo(jam: Cause) -> (Text, Text) {
+  detail = if jam.station == :rinser {
+    "The gap that it left is still starving the filler."
+  } else {
+    "The filler's idle time stays charged."
+  }
+
+  ("The {jam.station.name}'s jam has been undone.", detail)
 }
 
 fn accusation(line: Line, cause: Cause) -> (Text, Text) {

@@ -77,3 +77,42 @@ test "the banner for a covered jam in the filler follows the last charge, and no
   expect text(tab, ".verdict strong") == "The filler is jammed."
   expect text(tab, ".cost") == "1.0 so far"
 }
+
+test "a jam that's undone while paused isn't shown as still there, but keeps its charge" {
+  tab = open_clean_line()
+  tab.click("Jam the capper")
+  play(tab, 20)
+  tab.click("Undo the capper's jam")
+  expect text(tab, ".verdict")
+    == "The capper's jam has been undone. The filler's idle time stays charged."
+  expect text(tab, ".capper .state") == "Running" and tab.count(css(".smoke")) == 0
+  play(tab, 10)
+  expect text(tab, ".verdict") == "The filler is running flat out. No idle time is being charged."
+  expect tab.texts(css(".losses .cause")) == ["Capper jams"] and text(tab, ".amount") == "6.0"
+  expect text(tab, ".sum.idle") == "6.0 s filler idle = 6.0 s jams + 0.0 s slow machines"
+  expect tab.attribute(css(".strip-capper .charged"), "width") == "60"
+}
+
+test "a machine whose jam is undone shows what else it was waiting for" {
+  (machine, state) = each(("filler", "Blocked"), ("labeler", "Starved"))
+  tab = open_clean_line()
+  tab.click("Jam the capper")
+  play(tab, 20)
+  tab.click("Jam the {machine}")
+  play(tab, 2)
+  expect text(tab, ".{machine} .state") == "Broken"
+  tab.click("Undo the {machine}'s jam")
+  expect text(tab, ".{machine} .state") == state
+  expect text(tab, ".{machine} .reason") == "By the capper's jam"
+  expect text(tab, ".verdict strong") == "The filler is blocked by the capper's jam."
+}
+
+test "the gap of an undone jam still starves the filler, and isn't put down to a repair" {
+  tab = open_clean_line()
+  tab.click("Jam the rinser")
+  play(tab, 22)
+  tab.click("Undo the rinser's jam")
+  play(tab, 2)
+  expect text(tab, ".verdict")
+    == "The rinser's jam has been undone. The gap that it left is still starving the filler."
+}

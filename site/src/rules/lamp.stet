@@ -45,6 +45,17 @@ pub fn Lamp.watch(edit self, machine: Machine) {
   }
 }
 
+// The line may be paused when a jam is undone, so the lamp can't wait for the next tick. It shows
+// what else the machine was waiting for, if anything.
+pub fn Lamp.forget(edit self, jam: Cause, machine: Machine) {
+  if @state != :broken or @cause != jam { return }
+  (@state, @cause) = match machine.activity {
+    :starved(cause) => (State.starved, some(cause))
+    :blocked(cause) => (State.blocked, some(cause))
+    :working | :jammed(_) => (State.running, none)
+  }
+}
+
 // A slow neighbor makes a machine wait a little for every bottle, so its lamp stays on in between.
 fn Lamp.will_wait_again(self, machine: Machine) -> Bool {
   cause = @cause else return false

@@ -132,8 +132,13 @@ fn Shift.undo_jam(edit self, station: Station) {
   @journal.push(Entry { tick: @line.ticks(), change: :undo_jam(station) })
   proof journal.follows_a_change(@journal, old @line, @line)
   @mechanic.drop_work(station)
+  @lamps[Int(station)].forget(jam, @line.machine(station))
   @stoppages.retain(stoppage => stoppage.jam != jam)
   if @own_jams[Int(station)] is some(own) and own.hides_breakdown { @wear[Int(station)].put_off() }
+}
+
+pub fn Shift.was_undone(self, cause: Cause) -> Bool {
+  cause.is_jam() and not @stoppages.any(stoppage => stoppage.jam == cause)
 }
 
 // The supervisor takes the shift over as it stands, so the jams that are in it aren't her own.
