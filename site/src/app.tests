@@ -77,6 +77,12 @@ test "the help explains a gain, and gives a replay's limits" {
   }
 }
 
+test "the help says what Undo does" {
+  tab = open_tab("/")
+  tab.click("How it works")
+  expect tab.has_text(css(".help"), "“Undo” takes out a jam that you started")
+}
+
 test "the keys still work after a slider, or a button that disables itself" {
   tab = open_clean_line()
   tab.click("Jam the capper")
@@ -95,5 +101,23 @@ test "the page fits a phone, a tablet and a laptop" {
     tab.resize(width, 800)
     expect not tab.overflows_horizontally(css("html"))
     expect not tab.overflows_horizontally(css(".machine.packer"))
+  }
+}
+
+test "Undo fits at any width, and moves neither button from under a finger" {
+  set_time_limit(120s)
+  tab = open_tab("/")
+  tab.click("Five-minute shift")
+  for width in [320, 360, 736, 768, 1024, 1216, 1264, 1280, 1600] {
+    tab.resize(width, 800)
+    (jam, send) = (css(".labeler .jam"), css(".labeler .send"))
+    tab.click(jam)
+    as_undo = (tab.bounding_box(jam), tab.bounding_box(send))
+    for part in ["html", ".machine.labeler", ".labeler .jam", ".labeler .send"] {
+      expect not tab.overflows_horizontally(css(part))
+    }
+
+    tab.click(jam)
+    expect (tab.bounding_box(jam), tab.bounding_box(send)) == as_undo
   }
 }

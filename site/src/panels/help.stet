@@ -42,6 +42,12 @@ pub view Help(on.close) {
       "leaves keeps its progress."
     </p>
     <p>
+      <b>"Jammed by mistake? Undo it. "</b>
+      "“Undo” takes out a jam that you started, at once. It leaves the log and brings no fix, and the "
+      "mechanic's work on it is dropped. The clock, the bottles and any charge aren't wound back. A "
+      "random jam, or one that the tab opened with, needs the mechanic."
+    </p>
+    <p>
       <b>"A gain isn't a charge. "</b>
       "A charge says what held the filler up at the time. “Replay the shift” plays it again with each "
       "fix, and the gain is how much less is lost with the other troubles still there. With the "

@@ -10,11 +10,13 @@ h2 { display: flex; align-items: center; justify-content: space-between; margin:
 .rate b { color: var(--foreground) }
 .orders { display: flex; flex-wrap: wrap; gap: .4rem }
 .orders button { flex: 1 0 auto; padding-inline: .55rem }
+/* It's as wide for "Jam" as for "Undo", so that nothing moves when it's pressed. */
+.orders .jam { flex-basis: 4.5rem }
 .orders .send { flex: 9 1 8.3rem }
 .send.posted { opacity: 1; background: none; color: var(--soda); box-shadow: inset 0 0 0 1px var(--border) }
 
 /* A countdown takes two lines in a narrow card, and the buttons mustn't move when one appears. */
-@media (46rem <= width < 76rem) {
+@media (46rem <= width < 79rem) {
   .reason { min-height: 2lh }
   .machine, .orders button { padding-inline: .3rem }
 }
@@ -23,6 +25,12 @@ h2 { display: flex; align-items: center; justify-content: space-between; margin:
   .machine { grid-template-columns: 8.6rem minmax(0, 1fr); align-items: center; gap: .4rem .5rem; padding: .55rem .5rem; border-top: 0; border-left: 3px solid var(--tone) }
   .reason { text-align: end; white-space: nowrap; font-size: .8rem }
   .orders { flex-wrap: nowrap }
+  .orders .jam { flex-basis: 3.25rem }
   .orders .send { flex-basis: 0 }
   .orders :global(svg) { display: none }
+}
+
+@media (width < 22.5rem) {
+  .machine { grid-template-columns: minmax(0, 1fr) }
+  .reason { text-align: start }
 }
