@@ -1,6 +1,6 @@
 import ./scenario { Scenario }
 import ./plant { Cause }
-import ./shift { outcome }
+import ./shift { Order, outcome }
 
 fn run_until(edit shift: Shift, minutes: Int, seconds: Int) {
   for _ in shift.line.ticks()..(minutes * 60 + seconds) * 10 { shift.tick() }
@@ -182,4 +182,54 @@ test "a machine keeps its row for a jam that stays, whether another is undone be
   shift.follow(:undo_jam(:capper))
   expect rows(shift).map(row => row.0) == [:no_jams(:capper), :sent_at_once, :mechanic_at_each]
   expect replay(shift.journal, 1800, [:no_jams(:capper)]).downtimes.is_empty()
+}
+
+type Wait = Int where 0 <= it <= 150
+
+// All that the page shows of a shift. Jams have other numbers after a slip, but none is shown.
+fn expect_same_view(shift: Shift, twin: Shift) {
+  (line, other) = (shift.line, twin.line)
+  expect (line.fed, line.packed, losses.ranked(line))
+    == (other.fed, other.packed, losses.ranked(other))
+  expect line.conveyors.map(belt => belt.bottles) == other.conveyors.map(belt => belt.bottles)
+  expect shift.mechanic == twin.mechanic and log_of(shift) == log_of(twin)
+  expect shift.lamps.map(lamp => lamp.state) == twin.lamps.map(lamp => lamp.state)
+  expect shift.past_states == twin.past_states and shift.past_culprits == twin.past_culprits
+  expect Station.all.all(station => shift.can_undo(station) == twin.can_undo(station))
+}
+
+fn log_of(shift: Shift) -> List<Text> {
+  shift.stoppages.map(stoppage => {
+    (jam, line) = (stoppage.jam, shift.line)
+    verdict = outcome(line, stoppage).name
+    "{jam.station.name} {stoppage.began} {line.downtime(jam)} {line.charged(jam)} {verdict}"
+  })
+}
+
+test "jams that are undone before any time passes change nothing, in the shift or its replays" (
+  play: [(Order, Wait); 12],
+) {
+  set_time_limit(120s)
+  var shift = Scenario.challenge.open(), twin = Scenario.challenge.open()
+  for (order, wait) in play {
+    // The order is given between the slip and its undo, unless it's about that machine's jam.
+    slips = Station.all.filter(station => {
+      shift.line.machine(station).jam is none
+        and order != :jam(station)
+        and order != :undo_jam(station)
+    })
+
+    for station in slips { shift.follow(:jam(station)) }
+    shift.follow(order)
+    twin.follow(order)
+    for station in slips { shift.follow(:undo_jam(station)) }
+    expect_same_view(shift, twin)
+    for _ in 0..wait {
+      shift.tick()
+      twin.tick()
+    }
+  }
+
+  expect_same_view(shift, twin)
+  expect rows(shift) == rows(twin)
 }
