@@ -1,5 +1,5 @@
 // The situations that the page can start from. Each is a real shift, played up to a chosen moment.
-import ./plant { ticks_per_second }
+import ./plant { Station, ticks_per_second }
 import ./shift { Order, Shift }
 
 pub table Scenario | title: Str          | opens_at_second: Int | opens_paused: Bool {
@@ -44,6 +44,9 @@ fn backstory(scenario: Scenario) -> List<(Int, Order)> {
 const seed = 4
 
 pub fn Scenario.open(self) -> Shift {
+  // No jam that a tab opens with can be undone.
+  claim every station: Station { not result.can_undo(station) }
+
   var shift = Shift(seed)
   shift.follow(:allow_breakdowns(self == :challenge))
   orders = backstory(self)

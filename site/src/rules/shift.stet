@@ -7,7 +7,7 @@ import ./lamp { Lamp, State }
 import ./line { Line }
 import ./mechanic { Mechanic, paces_between_machines }
 import ./motion { is_in_step }
-import ./plant { Cause, Speed, Station, rated_cycle }
+import ./plant { Cause, Speed, Station, rated_cycle, ticks_per_second }
 import ./wear { Wear }
 
 pub type Order =
@@ -57,6 +57,11 @@ pub type Shift {
   claim every stoppage in @stoppages {
     stoppage.jam.jam is some(number) and number <= @line.jam_count
   }
+  claim every at in 0..5 {
+    (@own_jams[at]?.number else @line.jam_count) <= @line.jam_count
+  }
+  // Only an order makes a jam her own, and it stays hers for as long as it's there.
+  claim every method except [follow, hand_over] { keeps_own_jams(old self, self) }
   claim every method { blame.leaves_old_jams_alone(old @line, @line) }
   // Only a tick moves a bottle or touches the books, so no order moves a charge.
   claim every method except [tick] { blame.is_same_moment(old @line, @line) }
@@ -70,6 +75,13 @@ pub type Shift {
       }
     }
   }
+
+spec fn keeps_own_jams(before: Shift, after: Shift) -> Bool {
+  every station: Station {
+    is_same_jam = after.line.machine(station).jam == before.line.machine(station).jam
+    after.can_undo(station) == (before.can_undo(station) and is_same_jam)
+  }
+}
 
 // The same seed and the same orders always make the same shift.
 pub fn Shift.new(seed: Int) -> Shift {
@@ -87,9 +99,24 @@ pub fn Shift.follow(edit self, order: Order) {
     :set_speed(station, speed) =>
       @line.machine(station).speed == speed or (station == :filler and speed.cycle < rated_cycle)
     :jam(station) => @line.machine(station).jam is not none
-    :undo_jam(station) => if old @can_undo(station) { @line.machine(station).jam is none }
+    :undo_jam(station) => if old @can_undo(station) {
+      has_undone(old self, self, station)
+    } else {
+      identical(self, old self)
+    }
     :send_mechanic(station) => @mechanic.post == station
     :allow_breakdowns(are_allowed) => @has_breakdowns == are_allowed
+  }
+
+  // No order takes a jam away, except one to undo that very jam, if it's her own. A jam is her own
+  // just if her order started it.
+  claim every station: Station {
+    (was, now) = ((old @line).machine(station).jam, @line.machine(station).jam)
+    if was is none {
+      @can_undo(station) == (order == :jam(station))
+    } else if order != :undo_jam(station) or not old @can_undo(station) {
+      now == was and @can_undo(station) == old @can_undo(station)
+    }
   }
 
   match order {
@@ -125,8 +152,26 @@ pub fn Shift.can_undo(self, station: Station) -> Bool {
   @own_jams[Int(station)] is some(own) and @line.machine(station).jam == own.number
 }
 
+// The jam has left its machine and the log, and the mechanic's work on it is dropped. She stays
+// where she was sent, and the other machines' jams, repairs and rows in the log are as they were.
+spec fn has_undone(before: Shift, after: Shift, station: Station) -> Bool {
+  undone = Cause { station, jam: before.line.machine(station).jam }
+  after.line.machine(station).jam is none
+    and after.stoppages == before.stoppages.filter(stoppage => stoppage.jam != undone)
+    and after.mechanic.work_left(station) == station.repair_seconds * ticks_per_second
+    and after.mechanic.post == before.mechanic.post
+    and after.mechanic.position == before.mechanic.position
+    and every other: Station {
+      other == station
+        or (after.line.machine(other).jam == before.line.machine(other).jam
+          and after.mechanic.work_left(other) == before.mechanic.work_left(other))
+    }
+}
+
 // The jam leaves the log. The line's books and the journal keep it, since it really happened.
 fn Shift.undo_jam(edit self, station: Station) {
+  claim has_undone(old self, self, station)
+
   jam = Cause { station, jam: @line.machine(station).jam }
   @line.mend(station)
   @journal.push(Entry { tick: @line.ticks(), change: :undo_jam(station) })
