@@ -15,7 +15,7 @@ pub type Mechanic {
   work_done: [Int; 5] = [0; 5],
 }
   claim every station: Station {
-    @work_done[Int(station)] < station.repair_seconds * ticks_per_second
+    0 <= @work_done[Int(station)] < station.repair_seconds * ticks_per_second
   }
 
 fn position_of(station: Station) -> Int { Int(station) * paces_between_machines }

@@ -57,6 +57,8 @@ pub type Shift {
   claim every stoppage in @stoppages {
     stoppage.jam.jam is some(number) and number <= @line.jam_count
   }
+  // The mechanic's work never outlasts its jam, so each new one takes the full time.
+  claim only_has_work_on_jams(@mechanic, @line)
   claim every at in 0..5 {
     (@own_jams[at]?.number else @line.jam_count) <= @line.jam_count
   }
@@ -75,6 +77,16 @@ pub type Shift {
       }
     }
   }
+
+spec fn is_untouched(mechanic: Mechanic, station: Station) -> Bool {
+  mechanic.work_left(station) == station.repair_seconds * ticks_per_second
+}
+
+spec fn only_has_work_on_jams(mechanic: Mechanic, line: Line) -> Bool {
+  every station: Station {
+    if line.machine(station).jam is none { is_untouched(mechanic, station) }
+  }
+}
 
 spec fn keeps_own_jams(before: Shift, after: Shift) -> Bool {
   every station: Station {
@@ -158,7 +170,7 @@ spec fn has_undone(before: Shift, after: Shift, station: Station) -> Bool {
   undone = Cause { station, jam: before.line.machine(station).jam }
   after.line.machine(station).jam is none
     and after.stoppages == before.stoppages.filter(stoppage => stoppage.jam != undone)
-    and after.mechanic.work_left(station) == station.repair_seconds * ticks_per_second
+    and is_untouched(after.mechanic, station)
     and after.mechanic.post == before.mechanic.post
     and after.mechanic.position == before.mechanic.position
     and every other: Station {
@@ -221,6 +233,7 @@ pub fn Shift.tick(edit self) {
 fn work_and_note_repair(edit mechanic: Mechanic, edit line: Line, edit entries: List<Entry>) {
   proved require journal.tells_of(entries, line)
   claim journal.tells_of(entries, line)
+  claim if only_has_work_on_jams(old mechanic, old line) { only_has_work_on_jams(mechanic, line) }
 
   post = mechanic.post
   was_jammed = line.machine(post).jam is not none
