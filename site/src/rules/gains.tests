@@ -233,3 +233,22 @@ test "jams that are undone before any time passes change nothing, in the shift o
   expect_same_view(shift, twin)
   expect rows(shift) == rows(twin)
 }
+
+test "the rows for jams are those that the log calls for, whatever was undone" (
+  presses: [(Station, Wait); 12],
+) {
+  set_time_limit(120s)
+  var shift = Scenario.challenge.open()
+  for (station, wait) in presses {
+    shift.follow(if shift.can_undo(station) { :undo_jam(station) } else { :jam(station) })
+    for _ in 0..wait { shift.tick() }
+  }
+
+  var called_for = Set.of(shift.stoppages.map(stoppage => Fix.no_jams(stoppage.jam.station)))
+  if not shift.stoppages.is_empty() {
+    called_for.add(:sent_at_once)
+    called_for.add(:mechanic_at_each)
+  }
+
+  expect Set.of(rows(shift).map(row => row.0)) == called_for
+}
