@@ -35,4 +35,4 @@ README.md allows each of these, but they could mislead a supervisor.
 3. **Should the report quote a gain that the shift can't give?** Leave the "Five-minute shift" alone, and 235.0 are lost. "Mechanic sent at once" gains 211.0, which would leave 24.0. But par is that very play, and loses 66.5, since a line that runs wears into more jams. The report's "would have gained the most: 228.0" has the same flaw, and no caveat beside it.
 4. **Should a jam in the bottleneck be free while another jam stands before it?** In "Nothing's broken", jam the capper at 2:10 and the labeler at 2:15. Send to the labeler at 2:45, and the capper at 3:02. At 5:02 the labeler's 46.7 s jam is "Idle anyway", and the capper's is charged 46.7. Yet "No capper jams" gains 0.0 (0), and "No labeler jams" 6.0 (+6).
 5. **Should a jam that costs bottles be called "Absorbed"?** README.md's two cases are as it says. With the packer at 50, an absorbed jam leaves 18 fewer packed, and a covered one leaves 3 fewer once the labeler is sped up.
-6. **Is the log good enough on a small phone?** At 360 px, with a cost of four figures, its last column is clipped ("8.0 bottle") until the table is scrolled sideways. At 320 px, 44 px of it is hidden.
+6. **Is the log good enough on a small phone?** At 360 px, with a cost of four figures, its last column is clipped by 4 px until the table is scrolled sideways. At 320 px, 44 px of it is hidden.
