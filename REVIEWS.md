@@ -36,3 +36,30 @@ README.md allows each of these, but they could mislead a supervisor.
 4. **Should a jam in the bottleneck be free while another jam stands before it?** In "Nothing's broken", jam the capper at 2:10 and the labeler at 2:15. Send to the labeler at 2:45, and the capper at 3:02. At 5:02 the labeler's 46.7 s jam is "Idle anyway", and the capper's is charged 46.7. Yet "No capper jams" gains 0.0 (0), and "No labeler jams" 6.0 (+6).
 5. **Should a jam that costs bottles be called "Absorbed"?** README.md's two cases are as it says. With the packer at 50, an absorbed jam leaves 18 fewer packed, and a covered one leaves 3 fewer once the labeler is sped up.
 6. **Is the log good enough on a small phone?** At 360 px, with a cost of four figures, its last column is clipped by 4 px until the table is scrolled sideways. At 320 px, 44 px of it is hidden.
+
+## 2027-01-08, second review, at 4897f16
+
+I drove the built page in Chromium, on what the first review didn't compare. In 101 random shifts (105,000 ticks), I checked the banner, the arrow, the filler's lamp and each card's slack against the charge in every tick. By hand I tried the log's pages and sorting, the keys inside the help and on each kind of control, the "Random jams" switch across tabs, a two-hour shift with 301 jams, "Replay the shift" pressed 16 times running, all twelve fixes ticked in quick succession, the timeline past five minutes, taps on a running line, the report on a phone held sideways, a processor slowed fourfold, printing and forced colors. I found no wrong sum, panic or lost data.
+
+Each case starts from "Start over", paused. The first review's findings aren't repeated, and the code hasn't changed since.
+
+### Bugs, worst first
+
+**1. A jam also shows slack while it's being charged when the bottleneck has no jam.** A second jam after the bottleneck is enough. This is the first review's bug 1 with another input, and README.md's warning ("while the bottleneck is jammed too") doesn't take it in.
+
+- **Input:** "Nothing's broken". Jam the packer at 2:10, and the capper at 2:30. Play to 3:30.
+- **Right answer:** "No slack left" on the capper, in red. README.md says that slack is "the time left to mend it before the jam itself is charged".
+- **What it did:** the capper reads "18 s of slack · fix takes 11 s", with no warning, while the banner blames it and the log has it at "55.2 so far". The only red warning is on the packer, which has been charged nothing.
+- **The filler does it too.** Jam the packer at 2:10, and the filler at 2:33. At 2:37 the filler reads "45 s of slack · fix takes 2 s", under a banner that says "every second counts". It's mended on time, and costs 4.2 bottles.
+
+**2. The log can't be put back to five rows a page.** No figure is wrong.
+
+- **Input:** "Clean line". Jam the filler twelve times, 7 s apart. Set "Rows per page" to 10, and open that list again.
+- **Right answer:** 5 is still a choice, as it was a moment ago.
+- **What it did:** the list has only 10, 25, 50 and 100. Neither a change of tab nor "Start over" brings 5 back, and a reload throws away every tab's shift.
+
+### For the owner to decide
+
+1. **Should having no jams ever read "Does worse"?** On "Clean line", jam the packer at 2:10 and send, and replay at 2:30. "No packer jams" is last, at −1.0 (+17), with the red badge. The jam has only put off a reject, and at 4:30 the row is 0.0. With the packer set to 120 at 0:30, jammed at 1:00 and left, a replay at 1:40 says that "No packer jams" and both mechanic fixes do worse, though they pack 33 to 38 more. README.md allows it, but it reads as advice to leave the machine broken.
+2. **Should a jam on a slowed line be charged a whole bottle a second?** On "Clean line", set the filler to 30, jam it, and send to the rinser. Send to the filler at 1:30. At 4:00 the log says "68.5 bottles", and "Filler jams" is 49% of the chart, yet without the jam only 34 more are packed. A jam in the slow labeler of "Nothing's broken" is the same: jammed at 2:10 and sent to at 3:10, it's charged 76.2 and costs 51 by 5:00. This follows from "an idle second is one bottle lost", but it inflates jams against speed, and README.md's list of where a charge differs from the cost leaves it out.
+3. **Should the charts work on paper and in high contrast?** Printed with the browser's usual settings, or shown in forced colors, "Lost output, by cause" has no bars, and the timeline's key has no colors, so its strips can't be read. The figures are all still there.
