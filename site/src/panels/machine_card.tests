@@ -100,6 +100,75 @@ test "frame by frame at any rate, the countdown is red just if the jam will cost
   expect warnings == Set.of([if text(tab, ".cost") == "Absorbed" { 0 } else { 1 }])
 }
 
+// What the machine's card says of its jam, and whether that's in red.
+fn slack_shown(tab: BrowserTab, machine: Str) -> (Text, Bool) {
+  (text(tab, ".{machine} .reason"), tab.count(css(".{machine} .late")) == 1)
+}
+
+test "a jam after the bottleneck shortens the slack of one that the bottleneck covers" {
+  tab = open_paused("Nothing's broken")
+  tab.click("Jam the packer")
+  play(tab, 20)
+  tab.click("Jam the capper")
+  expect slack_shown(tab, "capper") == ("5 s of slack · fix takes 11 s", true)
+  play(tab, 60)
+  expect tab.texts(css(".cost")) == ["55.2 so far", "0.0 so far"]
+  expect slack_shown(tab, "capper") == ("No slack left · fix takes 11 s", true)
+  expect slack_shown(tab, "packer") == ("3 s of slack · fix takes 23 s", true)
+}
+
+test "a jam after the bottleneck shortens the filler's slack too" {
+  tab = open_paused("Nothing's broken")
+  tab.click("Jam the packer")
+  play(tab, 23)
+  tab.click("Jam the filler")
+  expect text(tab, ".filler .late") == "2 s of slack"
+  play(tab, 4)
+  expect text(tab, ".filler .late") == "No slack left"
+  play(tab, 5)
+  expect tab.texts(css(".cost"))[0] == "4.2 bottles"
+}
+
+test "jamming the bottleneck takes away the slack that its cover gave" {
+  tab = open_paused("Nothing's broken")
+  tab.click("Jam the capper")
+  tab.click("Send mechanic to the capper")
+  play(tab, 3)
+  expect slack_shown(tab, "capper") == ("21 s of slack · fix takes 8 s", false)
+  tab.click("Jam the labeler")
+  expect slack_shown(tab, "capper") == ("1 s of slack · fix takes 8 s", true)
+  play(tab, 4)
+  expect slack_shown(tab, "capper") == ("No slack left · fix takes 4 s", true)
+  play(tab, 5)
+  expect tab.texts(css(".cost"))[1] == "6.7 bottles"
+}
+
+test "a slow rinser that's jammed gives a later jam no slack" {
+  tab = open_clean_line()
+  tab.type("Rinser speed", "1")
+  play(tab, 10)
+  tab.click("Jam the packer")
+  play(tab, 50)
+  tab.click("Jam the rinser")
+  play(tab, 70)
+  expect tab.texts(css(".cost")) == ["0.0 so far", "70.0 so far"]
+  expect text(tab, ".packer .late") == "No slack left"
+  expect text(tab, ".rinser .reason").starts_with("1 s of slack")
+}
+
+test "frame by frame at any rate, the slack is gone as soon as the jam is charged" {
+  set_time_limit(120s)
+  (rate, frame_rate) = each(("1×", 10), ("4×", 40), ("16×", 100))
+  tab = open_clean_line()
+  tab.click("Jam the capper")
+  play(tab, 13)
+  tab.set_frame_rate(frame_rate)
+  tab.click(rate)
+  tab.click("Play")
+  while text(tab, ".cost") == "0.0 so far" { wait(1s / frame_rate) }
+  expect slack_shown(tab, "capper") == ("No slack left · fix takes 11 s", true)
+}
+
 // What the machine's button reads, and whether it can be pressed.
 fn jam_button(tab: BrowserTab, machine: Str) -> (Text, Bool) {
   (text(tab, ".{machine} .jam"), not tab.is_disabled(css(".{machine} .jam")))

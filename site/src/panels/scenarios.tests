@@ -17,6 +17,7 @@ test "a puzzle waits until it has been read" {
   wait(5s)
   expect text(tab, ".clock") == "0:34" and tab.is_visible("Paused. Press to play.")
   expect text(tab, ".capper .reason") == "13 s of slack · fix takes 11 s"
+  expect text(tab, ".packer .reason").starts_with("37 s of slack")
   tab.click("Paused. Press to play.")
   wait(2.1s)
   expect text(tab, ".clock") == "0:36" and not tab.is_visible("Paused. Press to play.")
