@@ -1,3 +1,5 @@
+import ./plant { Cause, Speed }
+
 fn running_line() -> Line {
   var line = Line()
   for _ in 0..300 { line.tick() }
@@ -33,4 +35,59 @@ test "beside a slow machine, a jam is free if it's mended within its slack, and 
   line.mend(station)
   while line.may_yet_charge(jam) { line.tick() }
   expect line.charged(jam) == ticks_late
+}
+
+type Tick = Int where 0 <= it < 400
+data Trouble { speed: Speed, jams_at: Tick? }
+
+// What it costs from now on to leave a jam for this long, with no other repair or order.
+fn cost_of_waiting(take line: Line, jam: Cause, ticks: Int) -> Int {
+  charged = line.charged(jam)
+  for _ in 0..ticks { line.tick() }
+  line.mend(jam.station)
+  while line.may_yet_charge(jam) { line.tick() }
+  line.charged(jam) - charged
+}
+
+fn expect_true_slack(line: Line, jam: Cause) {
+  slack = ticks_of_slack(line, jam.station)
+  if line.culprit() == jam {
+    expect slack == 0
+    return
+  }
+
+  var alone = line
+  for other in Station.all {
+    if other != jam.station { alone.mend(other) }
+  }
+
+  // A rinser's gap takes six seconds to be charged, and that has to fall within the horizon.
+  wait = slack else (horizon - if jam.station == :rinser { 60 } else { 0 })
+  if wait > 0 {
+    expect cost_of_waiting(line, jam, wait) + cost_of_waiting(alone, jam, wait) == 0
+  }
+
+  if slack is not none {
+    expect cost_of_waiting(line, jam, wait + 1) + cost_of_waiting(alone, jam, wait + 1) > 0
+  }
+}
+
+test "the slack is just how long a jam is sure to be free, with the others mended or left" (
+  troubles: [Trouble; 5],
+) {
+  set_time_limit(120s)
+  var line = Line(), jams = List<Cause>()
+  for at, station in Station.all { line.set_speed(station, troubles[at].speed) }
+  for _ in 0..1000 { line.tick() }
+  for tick in 0..600 {
+    for at, station in Station.all {
+      if troubles[at].jams_at == tick and line.jam(station) is some(jam) { jams.push(jam) }
+    }
+
+    if tick % 100 == 99 {
+      for jam in jams { expect_true_slack(line, jam) }
+    }
+
+    line.tick()
+  }
 }
