@@ -62,7 +62,11 @@ task keep_time {
 
 fn tick() {
   @tabs[@open].shift.tick()
-  if @shift.line.ticks() % @time_scale == 0 or @is_over { renew_forecasts() }
+
+  // A jam's slack has to be gone in the very tick that it's first charged.
+  culprit = @shift.line.culprit()
+  is_newly_charged = culprit?.jam is not none and culprit != @recent_shift.line.culprit()
+  if @shift.line.ticks() % @time_scale == 0 or is_newly_charged or @is_over { renew_forecasts() }
   if @is_over { finish() }
 }
 

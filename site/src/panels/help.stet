@@ -33,8 +33,9 @@ pub view Help(on.close) {
     </p>
     <p>
       <b>"A charge is final. "</b>
-      "A jam's slack counts down to when the jam itself will be charged. Beside a bottleneck, a "
-      "charge can still differ from the cost in packed bottles."
+      "A jam's slack counts down to when the jam itself will be charged, if it's the only jam or if "
+      "the others are all left, whichever is sooner. A later repair or order can still change it. "
+      "Beside a bottleneck, a charge can differ from the cost in packed bottles."
     </p>
     <p>
       <b>"There's one mechanic. "</b>
