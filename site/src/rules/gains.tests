@@ -184,6 +184,44 @@ test "a machine keeps its row for a jam that stays, whether another is undone be
   expect replay(shift.journal, 1800, [:no_jams(:capper)]).downtimes.is_empty()
 }
 
+test "the mechanic fixes don't leave a real jam for one that was undone" {
+  var shift = Scenario.clean_line.open()
+  shift.follow(:jam(:packer))
+  run_until(edit shift, 0, 31)
+  shift.follow(:jam(:filler))
+  run_until(edit shift, 0, 45)
+  shift.follow(:undo_jam(:packer))
+  run_until(edit shift, 2, 0)
+  expect rows(shift)
+    == [(:no_jams(:filler), 60, 6), (:sent_at_once, 0, 0), (:mechanic_at_each, 0, 0)]
+}
+
+test "the mechanic fixes take no credit for another machine's undone jam" {
+  var shift = Scenario.clean_line.open()
+  shift.follow(:jam(:packer))
+  run_until(edit shift, 1, 40)
+  shift.follow(:undo_jam(:packer))
+  run_until(edit shift, 3, 0)
+  shift.follow(:jam(:capper))
+  shift.follow(:send_mechanic(:capper))
+  run_until(edit shift, 4, 0)
+  expect rows(shift)
+    == [(:no_jams(:capper), 0, 0), (:sent_at_once, 0, 0), (:mechanic_at_each, 0, 0)]
+}
+
+test "having no jams takes away an undone one too, but no mechanic does" {
+  var shift = Scenario.clean_line.open()
+  shift.follow(:jam(:capper))
+  run_until(edit shift, 1, 30)
+  shift.follow(:undo_jam(:capper))
+  run_until(edit shift, 4, 0)
+  shift.follow(:jam(:capper))
+  shift.follow(:send_mechanic(:capper))
+  run_until(edit shift, 5, 0)
+  expect rows(shift)
+    == [(:no_jams(:capper), 430, 44), (:sent_at_once, 0, 0), (:mechanic_at_each, 0, 2)]
+}
+
 type Wait = Int where 0 <= it <= 150
 
 // All that the page shows of a shift. Jams have other numbers after a slip, but none is shown.
