@@ -3,7 +3,7 @@ import ./challenge
 import ./losses
 import ./plant { Speed }
 import ./scenario { Scenario }
-import ./shift { Order, Shift, outcome }
+import ./shift { Order, Shift, Stoppage, outcome }
 
 type Wait = Int where 0 <= it <= 200
 type Play = [(Order, Wait); 14]
@@ -49,8 +49,9 @@ fn station_of(frame: Frame, number: Int) -> Station? {
   frame.undone.first_where(jam => jam.jam == number)?.station
 }
 
-// It has mechanics of its own, who take 2.5 s from one machine to the next.
-fn model(frames: [Frame], fixes: [Fix]) -> Line {
+// It has mechanics of its own, who take 2.5 s from one machine to the next, and only attend to the
+// jams that are in the log at the end.
+fn model(frames: [Frame], log: [Stoppage], fixes: [Fix]) -> Line {
   (is_prompt, is_everywhere) = (fixes.has(:sent_at_once), fixes.has(:mechanic_at_each))
   var line = Line(), struck = 0, waiting = List<Station>(), work = [0; 5]
   var post = Station.filler, position = 25
@@ -66,18 +67,15 @@ fn model(frames: [Frame], fixes: [Fix]) -> Line {
       )
       is_old_jam_there = frame.jams[at] is some(number) and number <= struck
       if not (is_prompt or is_everywhere or is_old_jam_there) { line.mend(station) }
-      if frame.undone.has(Cause { station, jam: numbers[at] }) {
-        work[at] = 0
-        line.mend(station)
-        waiting.retain(other => other != station)
-      }
+      if frame.undone.has(Cause { station, jam: numbers[at] }) { line.mend(station) }
     }
 
     while station_of(frame, struck + 1) is some(station) {
       struck += 1
       if fixes.has(:no_jams(station)) or line.jam(station) is none { continue }
       numbers[Int(station)] = struck
-      if frame.jams[Int(station)] == struck { waiting.push(station) } else { line.mend(station) }
+      if frame.jams[Int(station)] != struck { line.mend(station) }
+      if log.any(stoppage => stoppage.jam.jam == struck) { waiting.push(station) }
     }
 
     line.tick()
@@ -85,7 +83,6 @@ fn model(frames: [Frame], fixes: [Fix]) -> Line {
     if is_everywhere {
       attended = waiting
     } else if is_prompt {
-      // If a jam is undone while she's on her way, she still goes where she was sent.
       post = waiting.first() else post
       if position == Int(post) * 25 and waiting.has(post) { attended = [post] }
       position += (Int(post) * 25 - position).clamp(-1, 1)
@@ -117,11 +114,14 @@ test "a replay with any fixes agrees with the model" (
     [:mechanic_at_each],
   ]
   for fixes in choices {
-    expect_same_books(replay(shift.journal, frames.size, fixes), model(frames, fixes))
+    expect_same_books(
+      replay(shift.journal, frames.size, fixes),
+      model(frames, shift.stoppages, fixes),
+    )
   }
 }
 
-// Drawn orders seldom undo a jam, and hardly ever one that the replay has dropped or is mending.
+// Drawn orders seldom undo a jam, and hardly ever one that the replay has dropped.
 test "a replay of many undone jams agrees with the model" (waits: [Wait; 8]) {
   set_time_limit(120s)
   orders = [
@@ -137,7 +137,10 @@ test "a replay of many undone jams agrees with the model" (waits: [Wait; 8]) {
   (shift, frames) = film(false, List.filled_by(orders.size, at => (orders[at], waits[at])))
   choices: List<List<Fix>> = [[], [:sent_at_once], [:mechanic_at_each], [:no_jams(:packer)]]
   for fixes in choices {
-    expect_same_books(replay(shift.journal, frames.size, fixes), model(frames, fixes))
+    expect_same_books(
+      replay(shift.journal, frames.size, fixes),
+      model(frames, shift.stoppages, fixes),
+    )
   }
 }
 
@@ -162,4 +165,54 @@ test "sending the mechanic at once changes nothing in a shift that was played as
 
   expect losses.total(shift.line) == challenge.par
   expect_same_books(replay(shift.journal, challenge.length, [:sent_at_once]), shift.line)
+}
+
+// She takes the jams in the order they come, but ignores the slips. Each of those is undone at the
+// next press on its machine, at the end, or just before she would have mended it by standing there.
+fn play_with_slips(presses: [(Station, Bool, Wait)]) -> Shift {
+  var shift = Shift(4), slips = List<Cause>()
+  for (station, is_slip, wait) in presses {
+    if slips.has(Cause { station, jam: shift.line.machine(station).jam }) {
+      shift.follow(:undo_jam(station))
+    } else if shift.line.machine(station).jam is none {
+      shift.follow(:jam(station))
+      if is_slip { slips.push(Cause { station, jam: shift.line.jam_count }) }
+    }
+
+    for _ in 0..wait {
+      oldest = shift.stoppages
+        .map(stoppage => stoppage.jam)
+        .first_where(jam => shift.line.machine(jam.station).jam == jam.jam and not slips.has(jam))
+      if oldest is some(jam) {
+        shift.follow(:send_mechanic(jam.station))
+      } else if shift.mechanic.work_left(shift.mechanic.post) == 1 {
+        shift.follow(:undo_jam(shift.mechanic.post))
+      }
+
+      shift.tick()
+    }
+  }
+
+  for slip in slips {
+    if shift.line.machine(slip.station).jam == slip.jam { shift.follow(:undo_jam(slip.station)) }
+  }
+
+  shift
+}
+
+test "slips give a prompt mechanic nothing to gain or lose over one who ignored them" (
+  presses: [(Station, Bool, Wait); 12],
+) {
+  set_time_limit(120s)
+  shift = play_with_slips(presses)
+  expect_same_books(replay(shift.journal, shift.line.ticks(), [:sent_at_once]), shift.line)
+}
+
+test "no mechanic changes a shift whose jams were all undone" (presses: [(Station, Wait); 12]) {
+  set_time_limit(120s)
+  shift = play_with_slips(presses.map(((station, wait)) => (station, true, wait)))
+  expect shift.stoppages.is_empty()
+  for fix in [Fix.sent_at_once, :mechanic_at_each] {
+    expect_same_books(replay(shift.journal, shift.line.ticks(), [fix]), shift.line)
+  }
 }
