@@ -168,9 +168,9 @@ test "an undone jam brings no row, and an unrelated fix isn't credited with what
   run_until(edit shift, 3, 0)
   expect shift.line.idle == 160
 
-  // Either mechanic fix mends the capper in time, but one mechanic then has 2.5 s to walk back.
+  // The filler's jam was mended on the spot, and no mechanic goes to the capper's.
   expect rows(shift).map(row => (row.0, row.1))
-    == [(:mechanic_at_each, 100), (:sent_at_once, 75), (:no_jams(:filler), 60)]
+    == [(:no_jams(:filler), 60), (:sent_at_once, 0), (:mechanic_at_each, 0)]
 }
 
 test "a machine keeps its row for a jam that stays, whether another is undone before or after" {

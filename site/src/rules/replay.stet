@@ -16,15 +16,25 @@ fn crew_for(fixes: [Fix]) -> Crew {
   if fixes.has(:sent_at_once) { :one(Mechanic(:filler)) } else { :as_it_was }
 }
 
-// `was_dropped` says, for each machine, whether its latest jam found it still jammed in the replay.
-// That only happens where the replay has its own crew, and then an undo mustn't take the older jam.
-fn still_happens(change: Change, fixes: [Fix], was_dropped: [Bool; 5]) -> Bool {
+// A slip is a jam that was undone. This says whether the last to strike each machine is one.
+type Slips = [Bool; 5]
+
+// Whether a machine's jam ends in an undo, given the entries that come after it.
+fn ends_in_undo(station: Station, later: [Entry]) -> Bool {
+  ending =
+    later.first_where(entry => entry.change == :mend(station) or entry.change == :undo_jam(station))
+  ending?.change == :undo_jam(station)
+}
+
+// A replay's own crew may still have an older jam to mend when a slip strikes. The slip is then
+// dropped, and its undo mustn't take that jam.
+fn still_happens(change: Change, fixes: [Fix], slips: Slips) -> Bool {
   has_own_crew = fixes.has(:sent_at_once) or fixes.has(:mechanic_at_each)
   match change {
     :set_speed(station, _) => not fixes.has(:usual_speed(station))
     :jam(station) => not fixes.has(:no_jams(station))
     :mend(_) => not has_own_crew
-    :undo_jam(station) => not (has_own_crew and was_dropped[Int(station)])
+    :undo_jam(station) => not has_own_crew or slips[Int(station)]
   }
 }
 
@@ -42,7 +52,7 @@ pub fn replay(entries: [Entry], ticks: Int, fixes: [Fix]) -> Line {
 
   claim is_fixed(result, fixes)
 
-  var line = Line(), crew = crew_for(fixes), was_dropped = [false; 5]
+  var line = Line(), crew = crew_for(fixes), slips = [false; 5]
   for at, entry in entries {
     invariant is_fixed(line, fixes)
     invariant if runs_to(entries, ticks) {
@@ -54,23 +64,20 @@ pub fn replay(entries: [Entry], ticks: Int, fixes: [Fix]) -> Line {
       crew is :as_it_was and tells_of(entries[..at], line)
     }
 
-    crew.run_until(edit line, entry.tick)
+    crew.run_until(edit line, entry.tick, slips)
     spec before = line
-    if entry.change is :jam(station) {
-      was_dropped[Int(station)] = line.machine(station).jam is not none
+    if entry.change is :jam(station) and line.machine(station).jam is none {
+      slips[Int(station)] = ends_in_undo(station, entries[at + 1..])
     }
 
-    if still_happens(entry.change, fixes, was_dropped) {
-      entry.change.make(edit line)
-      if entry.change is :undo_jam(station) { crew.drop_work(station) }
-    }
+    if still_happens(entry.change, fixes, slips) { entry.change.make(edit line) }
 
     proof if runs_to(entries, ticks) and fixes.is_empty() {
       journal.follows_a_change(entries[..at + 1], before, line)
     }
   }
 
-  crew.run_until(edit line, ticks)
+  crew.run_until(edit line, ticks, slips)
   line
 }
 
@@ -98,7 +105,7 @@ spec fn adds_no_trouble(before: Line, after: Line) -> Bool {
   }
 }
 
-fn Crew.run_until(edit self, edit line: Line, end: Int) {
+fn Crew.run_until(edit self, edit line: Line, end: Int, slips: Slips) {
   claim adds_no_trouble(old line, line)
   claim age(line) == max(age(old line), end)
   claim if old self is :as_it_was { self is :as_it_was and has_only_run(old line, line) }
@@ -114,7 +121,7 @@ fn Crew.run_until(edit self, edit line: Line, end: Int) {
       journal.needs_no_entry_for_a_tick(entries, before, line)
     }
 
-    @work(edit line)
+    @work(edit line, slips)
   }
 }
 
@@ -125,30 +132,36 @@ spec fn has_only_run(before: Line, after: Line) -> Bool {
   }
 }
 
-fn Crew.work(edit self, edit line: Line) {
+fn Crew.work(edit self, edit line: Line, slips: Slips) {
   claim age(line) == age(old line) and adds_no_trouble(old line, line)
   claim if old self is :as_it_was { self is :as_it_was and identical(line, old line) }
 
+  // No mechanic mends a slip, and the only one neither walks nor works unless it's for another jam.
+  claim every station: Station {
+    if slips[Int(station)] { line.machine(station).jam == (old line).machine(station).jam }
+  }
+
+  claim if old self is :one(was) and self is :one(now) and now != was {
+    (old line).machine(now.post).jam is not none and not slips[Int(now.post)]
+  }
+
   match edit self {
     :as_it_was => {}
-    :one(mechanic) => {
-      if oldest_jam(line) is some(station) { mechanic.send_to(station) }
+    :one(mechanic) => if oldest_jam(line, slips) is some(station) {
+      mechanic.send_to(station)
       mechanic.tick(edit line)
     }
-    :one_each(mechanics) => for edit mechanic in mechanics { mechanic.tick(edit line) }
+    :one_each(mechanics) => for edit mechanic in mechanics {
+      if not slips[Int(mechanic.post)] { mechanic.tick(edit line) }
+    }
   }
 }
 
-fn Crew.drop_work(edit self, station: Station) {
-  match edit self {
-    :as_it_was => {}
-    :one(mechanic) => mechanic.drop_work(station)
-    :one_each(mechanics) => mechanics[Int(station)].drop_work(station)
-  }
-}
+// The oldest that isn't a slip. Jams are numbered in the order that they strike.
+fn oldest_jam(line: Line, slips: Slips) -> Station? {
+  jams = Station.all.filter_map(station => {
+    if slips[Int(station)] { none } else { some((try line.machine(station).jam, station)) }
+  })
 
-// Jams are numbered in the order that they strike.
-fn oldest_jam(line: Line) -> Station? {
-  oldest = try line.machines.filter_map(machine => machine.jam).min()
-  Station.all.first_where(station => line.machine(station).jam == oldest)
+  jams.min_by(((number, _)) => number)?.1
 }
