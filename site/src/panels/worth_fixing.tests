@@ -1,4 +1,4 @@
-import test_tabs { BrowserTab, becomes_true, css, wait }
+import test_tabs { BrowserTab, becomes_true, css, open_tab, wait }
 import ../helpers { open_clean_line, open_paused, play, text, fix_rows, moment, replay }
 import ../rules/plant { Station }
 
@@ -52,6 +52,48 @@ test "the panel says when no fix applies, and makes it plain when one does worse
   expect tab.attribute(css(".fixes tr:nth-child(1) .bar"), "style") == "left: 17%; width: 83%;"
   expect tab.attribute(css(".fixes .worse .bar"), "style") == "left: 0%; width: 17%;"
   expect toggle(tab, ["Capper at 75", "Labeler at 75"]) == "Together: gain 165.0, packed +177"
+}
+
+test "having no jams doesn't do worse for having brought a reject forward" {
+  tab = open_clean_line()
+  play(tab, 100)
+  tab.click("Jam the packer")
+  tab.click("Send mechanic to the packer")
+  play(tab, 20)
+  replay(tab)
+  expect fix_rows(tab).has("No packer jams −1.0 (+17)") and not tab.is_visible("Does worse")
+}
+
+test "neither a row nor Together does worse if it packs more" {
+  tab = open_clean_line()
+  tab.type("Packer speed", "6")
+  play(tab, 30)
+  tab.click("Jam the packer")
+  play(tab, 40)
+  replay(tab)
+  expect fix_rows(tab) == [
+    "Packer at 75 2.0 (+2)",
+    "No packer jams −2.0 (+38)",
+    "Mechanic sent at once −2.0 (+33)",
+    "A mechanic at every machine −2.0 (+38)",
+  ]
+  expect toggle(tab, ["Mechanic sent at once", "A mechanic at every machine"])
+    == "Together: gain −2.0, packed +38"
+  expect not tab.is_visible("Does worse")
+}
+
+test "a row still does worse if it loses more and packs fewer" {
+  tab = open_tab("/")
+  tab.set_frame_rate(4)
+  tab.click("Two jams at once")
+  tab.click("4×")
+  tab.click("Send mechanic to the capper")
+  play(tab, 11)
+  tab.click("Send mechanic to the packer")
+  play(tab, 135)
+  replay(tab)
+  expect fix_rows(tab).last() == "Mechanic sent at once −16.5 (−10)"
+  expect text(tab, ".fixes tr:last-child .badge") == "Does worse"
 }
 
 test "the filler's fix is to stay at 60" {
