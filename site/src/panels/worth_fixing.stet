@@ -57,7 +57,7 @@ view Gains(rows: [Row], ticked: [Fix]) {
         "name" => <Choice
           fix={entry.fix}
           is_ticked={ticked.has(entry.fix)}
-          does_worse={entry.gain < 0}
+          does_worse={Gain { tenths: entry.gain, packed: entry.packed }.does_worse()}
         />
         "gain" => <GainBar tenths={entry.gain} rows={rows}/>
         else => <Packed difference={entry.packed}/>
@@ -94,7 +94,7 @@ view Together(answer: Answer<Gain>?) {
         <b class.worse={gain.tenths < 0}>{signed_decimal(gain.tenths)}</b>
         ", packed "
         <Packed difference={gain.packed}/>
-        if gain.tenths < 0 { " " <span class="badge danger">"Does worse"</span> }
+        if gain.does_worse() { " " <span class="badge danger">"Does worse"</span> }
       }
     }
   </p>

@@ -13,6 +13,13 @@ pub data Recording { journal: List<Entry>, ticks: Int, tenths_lost: Int, packed:
 pub data Gain { tenths: Int, packed: Int }
 pub data Row { fix: Fix, gain: Gain }
 
+pub fn Gain.does_worse(self) -> Bool {
+  // The supervisor is never warned off a fix that packs more, or that loses no more.
+  claim if @packed > 0 or @tenths >= 0 { not result }
+
+  @tenths < 0
+}
+
 pub fn Recording.new(shift: Shift) -> Recording {
   Recording {
     journal: shift.journal,
