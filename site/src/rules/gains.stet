@@ -17,8 +17,10 @@ pub fn Gain.does_worse(self) -> Bool {
   // The supervisor is never warned off a fix that packs more, or that loses no more.
   claim if @packed > 0 or @tenths >= 0 { not result }
 
-  @tenths < 0
+  @tenths < 0 and @packed <= 0
 }
+
+expect Gain { tenths: -1, packed: each(0, -1) }.does_worse()
 
 pub fn Recording.new(shift: Shift) -> Recording {
   Recording {
