@@ -180,7 +180,7 @@ fn log_rows(tab: BrowserTab) -> List<Text> {
 }
 
 fn expect_empty_log(tab: BrowserTab) {
-  expect log_rows(tab).is_empty() and tab.is_visible("Nothing has jammed yet.")
+  expect log_rows(tab).is_empty() and tab.is_visible("No jams logged.")
   expect tab.is_visible("0 of 0 absorbed by the conveyors")
 }
 

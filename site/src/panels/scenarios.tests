@@ -31,7 +31,7 @@ test "random jams come once they're switched on, and starting over clears everyt
   expect tab.count(css(".state", text: "Broken")) > 0
 
   tab.click("Start over")
-  expect text(tab, ".clock") == "0:30" and tab.is_visible("Nothing has jammed yet.")
+  expect text(tab, ".clock") == "0:30" and tab.is_visible("No jams logged.")
   expect not tab.is_checked("Random jams") and tab.value("Packer speed") == "4"
 }
 
@@ -53,7 +53,7 @@ test "a tab keeps its shift until it's started over" {
   tab.click("Clean line")
   expect tab.screen() == as_left
   tab.click("Start over")
-  expect text(tab, ".clock") == "0:30" and tab.is_visible("Nothing has jammed yet.")
+  expect text(tab, ".clock") == "0:30" and tab.is_visible("No jams logged.")
 }
 
 test "a tab that's left playing waits, goes on at its own rate, and is new after a reload" {

@@ -1,9 +1,9 @@
 import test_tabs { css }
-import ../helpers { open_clean_line, open_paused, play, text }
+import ../helpers { open_clean_line, open_paused, play, replay, text }
 
 test "the log shows that a long jam can cost nothing, and a short one a lot" with test_tabs {
   tab = open_clean_line()
-  expect tab.is_visible("Nothing has jammed yet.")
+  expect tab.is_visible("No jams logged.")
   tab.click("Jam the filler")
   play(tab, 2)
   expect text(tab, ".cost") == "2.0 so far"
@@ -89,4 +89,46 @@ test "undoing the only jam on the log's last page goes back to the page before" 
   // It stays on that page when the log grows again.
   tab.click("Jam the packer")
   expect tab.texts(css(".stoppages td:nth-child(2)")) == ["1:12", "1:05", "0:58", "0:51", "0:44"]
+}
+
+test "the log and the fixes don't deny a jam that was undone, and its charge is given"
+    with test_tabs {
+  tab = open_clean_line()
+  tab.click("Jam the packer")
+  play(tab, 70)
+  expect tab.count(css(".undone")) == 0
+  tab.click("Undo the packer's jam")
+  play(tab, 80)
+  replay(tab)
+  expect text(tab, ".progress")
+    == "No fix applies. No jam was in the log, and no speed had been changed."
+  expect tab.is_visible("No jams logged.") and text(tab, ".undone") == "Undone jams: 27.0 bottles"
+
+  tab.click("Jam the capper")
+  tab.click("Send mechanic to the capper")
+  play(tab, 60)
+  expect text(tab, ".cost") == "Absorbed" and text(tab, ".undone") == "Undone jams: 27.0 bottles"
+}
+
+test "a jam that stays isn't counted with its machine's undone one" with test_tabs {
+  tab = open_clean_line()
+  tab.click("Jam the capper")
+  play(tab, 60)
+  tab.click("Undo the capper's jam")
+  play(tab, 150)
+  tab.click("Jam the capper")
+  tab.click("Send mechanic to the capper")
+  play(tab, 60)
+  expect text(tab, ".undone") == "Undone jams: 46.0 bottles"
+}
+
+test "nothing is said of undone jams that were charged nothing" with test_tabs {
+  tab = open_clean_line()
+  tab.click("Jam the packer")
+  play(tab, 1)
+  tab.click("Jam the filler")
+  play(tab, 14)
+  tab.click("Undo the packer's jam")
+  play(tab, 75)
+  expect text(tab, ".cost") == "6.0 bottles" and tab.count(css(".undone")) == 0
 }
