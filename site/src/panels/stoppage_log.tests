@@ -1,3 +1,4 @@
+import random
 import test_tabs { css }
 import ../helpers { open_clean_line, open_paused, play, replay, text }
 
@@ -131,4 +132,33 @@ test "nothing is said of undone jams that were charged nothing" with test_tabs {
   tab.click("Undo the packer's jam")
   play(tab, 75)
   expect text(tab, ".cost") == "6.0 bottles" and tab.count(css(".undone")) == 0
+}
+
+// The sum of the figures with a decimal point in these texts, in tenths.
+fn total_in(texts: [Text]) -> Int {
+  words = texts.flat_map(shown => shown.split(' ').list())
+  words.filter(word => word.has('.')).filter_map(word => word.replace(".", "").to_int()).sum()
+}
+
+test "the log and the line under it account for all that jams have been charged" with test_tabs {
+  set_time_limit(120s)
+  var rng = random.new(each(0..4))
+  tab = open_paused("Nothing's broken")
+
+  // Five jams fit on the log's first page.
+  var jams_left = 5
+  for _ in 0..14 {
+    station = Station.all[rng.below(5)]
+    if tab.is_visible("Undo the {station.name}'s jam") {
+      tab.click("Undo the {station.name}'s jam")
+      jams_left += 1
+    } else if jams_left > 0 {
+      tab.click("Jam the {station.name}")
+      jams_left -= 1
+    }
+
+    play(tab, 1 + rng.below(20))
+    charged = total_in([tab.texts(css(".sum.idle b"))[1]])
+    expect total_in(tab.texts(css(".cost, .undone"))) == charged
+  }
 }
