@@ -30,6 +30,7 @@ pub view StoppageLog(shift: Shift, scenario: Scenario) {
     data_table.column("cost", "Lost", numeric: true),
   ]
   live rows = entries(shift)
+  live undone = shift.charged_to_undone()
   live table = data_table.table(
     @rows,
     entry => "{entry.number}",
@@ -44,7 +45,7 @@ pub view StoppageLog(shift: Shift, scenario: Scenario) {
     label="Stoppages"
     class="stoppages"
     cards={false}
-    empty="Nothing has jammed yet."
+    empty="No jams logged."
   >
     view cell(entry, field) {
       match field {
@@ -56,6 +57,9 @@ pub view StoppageLog(shift: Shift, scenario: Scenario) {
     }
   </data_table.Table>
   if @rows.size > rows_on_a_page { <data_table.Footer table={@table}/> }
+  if @undone > 0 {
+    <p class="undone">"Undone jams: {decimal(@undone)} bottles"</p>
+  }
 }
 
 pub fn stoppage_summary(shift: Shift) -> Text {

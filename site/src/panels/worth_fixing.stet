@@ -21,7 +21,7 @@ pub view WorthFixing(study: Study?) {
         some(:awaited) => <Busy/>
         some(:unavailable) => "{unavailable_notice}"
         some(:ready(rows))
-          if rows.is_empty() => "No fix applies. Nothing had jammed, and no speed had been changed."
+          if rows.is_empty() => "No fix applies. No jam was in the log, and no speed had been changed."
         some(:ready(_)) => "A gain is the lost output that one fix would have saved by itself."
       }
     </p>

@@ -198,6 +198,14 @@ pub fn Shift.was_undone(self, cause: Cause) -> Bool {
   cause.is_jam() and not @stoppages.any(stoppage => stoppage.jam == cause)
 }
 
+// The ticks that have been charged to jams which aren't in the log.
+pub fn Shift.charged_to_undone(self) -> Int {
+  logged = Set.of(@stoppages.map(stoppage => stoppage.jam))
+  @line.charges.keys()
+    .filter(cause => cause.is_jam() and not logged.has(cause))
+    .sum(cause => @line.charged(cause))
+}
+
 // The supervisor takes the shift over as it stands, so the jams that are in it aren't her own.
 pub fn Shift.hand_over(edit self) { @own_jams = [none; 5] }
 
