@@ -116,3 +116,35 @@ test "the gap of an undone jam still starves the filler, and isn't put down to a
   expect text(tab, ".verdict")
     == "The rinser's jam has been undone. The gap that it left is still starving the filler."
 }
+
+test "a machine that's jammed again isn't said to have had its jam undone" {
+  tab = open_clean_line()
+  tab.click("Send mechanic to the packer")
+  tab.click("Jam the filler")
+  play(tab, 10)
+  tab.click("Undo the filler's jam")
+  expect text(tab, ".verdict strong") == "The filler's jam has been undone."
+  tab.click("Jam the filler")
+  expect text(tab, ".verdict strong") == "The filler is jammed."
+}
+
+test "the gap of an undone jam is covered in the same words as any other" {
+  tab = open_paused("Nothing's broken")
+  tab.click("Jam the rinser")
+  play(tab, 28)
+  tab.click("Undo the rinser's jam")
+  play(tab, 4)
+  expect text(tab, ".verdict.tone-pace strong")
+    == "The rinser's jam has stopped the filler, but the slow labeler pays."
+  expect text(tab, ".verdict span") == "It sets the line's pace, and is still at work."
+}
+
+test "a covered jam that's undone while paused is said to be gone, and the labeler to have paid" {
+  machine = each("filler", "capper")
+  tab = open_paused("Nothing's broken")
+  tab.click("Jam the {machine}")
+  play(tab, 3)
+  tab.click("Undo the {machine}'s jam")
+  expect text(tab, ".verdict strong") == "The {machine}'s jam has been undone."
+  expect text(tab, ".verdict span") == "The filler's idle time stays charged to the slow labeler."
+}
