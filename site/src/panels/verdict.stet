@@ -6,14 +6,7 @@ import ../rules/shift { Shift }
 
 pub view Verdict(shift: Shift) {
   live blamed = shift.blamed()
-  live words = if shift.line.stopped_by() is some(jam) and shift.was_undone(jam) {
-    after_undo(jam)
-  } else if @blamed is some(cause) {
-    accusation(shift.line, cause)
-  } else {
-    all_clear(shift.line)
-  }
-
+  live words = verdict(shift)
   live tone = if @blamed is some(cause) { source_of(cause).kind.name } else { "running" }
 
   <p class="verdict tone-{@tone}" role="status">
@@ -21,6 +14,12 @@ pub view Verdict(shift: Shift) {
     " "
     <span>{@words.1}</span>
   </p>
+}
+
+// A headline, and a sentence to follow it.
+fn verdict(shift: Shift) -> (Text, Text) {
+  if shift.line.stopped_by() is some(jam) and shift.was_undone(jam) { return after_undo(jam) }
+  if shift.blamed() is some(cause) { accusation(shift.line, cause) } else { all_clear(shift.line) }
 }
 
 // Only a rinser's jam stops the filler once it's undone. Any other is seen here until the next

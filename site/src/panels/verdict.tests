@@ -1,5 +1,8 @@
 import test_tabs { css }
 import ../helpers { open_clean_line, open_paused, play, text }
+import ../rules/plant { Speed }
+import ../rules/scenario { Scenario }
+import ../rules/shift { Order }
 
 with test_tabs
 
@@ -147,4 +150,47 @@ test "a covered jam that's undone while paused is said to be gone, and the label
   tab.click("Undo the {machine}'s jam")
   expect text(tab, ".verdict strong") == "The {machine}'s jam has been undone."
   expect text(tab, ".verdict span") == "The filler's idle time stays charged to the slow labeler."
+}
+
+type Wait = Int where 0 <= it <= 300
+
+fn expect_true_words(shift: Shift) {
+  (line, (headline, detail)) = (shift.line, verdict(shift))
+  words = "{headline} {detail}"
+  if line.culprit() is some(charged) { expect words.contains(charged.station.name) }
+  for station in Station.all {
+    if words.contains("{station.name}'s jam has been undone") {
+      expect line.machine(station).jam is none
+    }
+  }
+
+  cause = line.stopped_by() else return
+  expect words.contains(cause.station.name)
+  if shift.was_undone(cause) and line.machine(cause.station).jam is none {
+    expect not words.contains("is jammed") and not words.contains("mended")
+  }
+}
+
+test "whatever is undone, the banner names who's charged and doesn't mistake what's jammed" (
+  labeler: Speed,
+  presses: [(Station, Wait, Bool); 6],
+) {
+  set_time_limit(120s)
+  var shift = Scenario.slow_machine.open()
+  shift.follow(:set_speed(:labeler, labeler))
+  for (station, wait, jams_again) in presses {
+    for order in [Order.jam(station), :undo_jam(station)] {
+      shift.follow(order)
+      expect_true_words(shift)
+      if jams_again {
+        shift.follow(:jam(station))
+        expect_true_words(shift)
+      }
+
+      for _ in 0..wait {
+        shift.tick()
+        expect_true_words(shift)
+      }
+    }
+  }
 }
