@@ -18,29 +18,35 @@ pub view Verdict(shift: Shift) {
 
 // A headline, and a sentence to follow it.
 fn verdict(shift: Shift) -> (Text, Text) {
-  if shift.line.stopped_by() is some(jam) and shift.was_undone(jam) { return after_undo(jam) }
-  if shift.blamed() is some(cause) { accusation(shift.line, cause) } else { all_clear(shift.line) }
+  line = shift.line
+  if line.stopped_by() is some(jam)
+      and shift.was_undone(jam)
+      and line.machine(jam.station).jam is none {
+    return after_undo(line, jam)
+  }
+
+  if shift.blamed() is some(cause) { accusation(line, cause) } else { all_clear(line) }
 }
 
 // Only a rinser's jam stops the filler once it's undone. Any other is seen here until the next
 // tick.
-fn after_undo(jam: Cause) -> (Text, Text) {
-  detail = if jam.station == :rinser {
-    "The gap that it left is still starving the filler."
-  } else {
-    "The filler's idle time stays charged."
+fn after_undo(line: Line, jam: Cause) -> (Text, Text) {
+  detail = match (jam.station, line.covered_by) {
+    (:rinser, some(bottleneck)) => return covered(jam, bottleneck)
+    (:rinser, none) => "The gap that it left is still starving the filler."
+    (_, some(bottleneck)) => "The filler's idle time stays charged to the slow {bottleneck.name}."
+    (_, none) => "The filler's idle time stays charged."
   }
 
   ("The {jam.station.name}'s jam has been undone.", detail)
 }
 
 fn accusation(line: Line, cause: Cause) -> (Text, Text) {
-  name = cause.station.name
-  if line.covered_by is not none and line.stopped_by() is some(jam) {
-    why = "It sets the line's pace, and is still at work."
-    return ("{covered_trouble(jam)}, but the slow {name} pays.", why)
+  if line.covered_by is some(bottleneck) and line.stopped_by() is some(jam) {
+    return covered(jam, bottleneck)
   }
 
+  name = cause.station.name
   state = if cause.station == :rinser { "starved" } else { "blocked" }
   headline = if cause.station == :filler {
     "The filler is jammed."
@@ -51,6 +57,11 @@ fn accusation(line: Line, cause: Cause) -> (Text, Text) {
   }
 
   (headline, evidence(line, cause))
+}
+
+fn covered(jam: Cause, bottleneck: Station) -> (Text, Text) {
+  why = "It sets the line's pace, and is still at work."
+  ("{covered_trouble(jam)}, but the slow {bottleneck.name} pays.", why)
 }
 
 fn covered_trouble(jam: Cause) -> Text {
