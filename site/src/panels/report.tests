@@ -43,6 +43,20 @@ test "the shift stops at five minutes, and takes no more orders" with test_tabs 
   expect not tab.is_disabled("Send mechanic to the packer")
 }
 
+test "trying again puts the latest jam first in the log" with test_tabs {
+  tab = open_challenge()
+  times = css(".stoppages td:nth-child(2)")
+  play_to_the_end(tab)
+  tab.click("Look at the line")
+  tab.click("At")
+  expect tab.texts(times) == ["0:43", "0:44"]
+  tab.click("See the shift report")
+  tab.click("Try again")
+  play_to_the_end(tab)
+  tab.click("Look at the line")
+  expect tab.texts(times) == ["0:44", "0:43"]
+}
+
 test "the best score is kept after a reload, and a worse shift doesn't replace it" with test_tabs {
   tab = open_challenge()
   tab.type("Filler speed", "0")

@@ -75,6 +75,31 @@ test "each tab's log keeps its own order" with test_tabs {
   expect tab.texts(times) == ["0:28", "0:33"]
 }
 
+test "starting over puts back the order of that tab's log, and of no other" with test_tabs {
+  tab = open_paused("A bad morning")
+  times = css(".stoppages td:nth-child(2)")
+  for scenario in ["Two jams at once", "A bad morning"] {
+    tab.click(scenario)
+    tab.click("At")
+  }
+
+  expect tab.texts(times) == ["0:24", "0:50", "1:25", "1:28"]
+  tab.click("Start over")
+  expect tab.texts(times) == ["1:28", "1:25", "0:50", "0:24"]
+  tab.click("Two jams at once")
+  expect tab.texts(times) == ["0:28", "0:33"]
+}
+
+test "starting over goes back to five rows a page" with test_tabs {
+  tab = open_paused("A bad morning")
+  for machine in ["rinser", "capper"] { tab.click("Jam the {machine}") }
+  tab.type("Rows per page", "10")
+  expect tab.count(css(".cost")) == 6
+  tab.click("Start over")
+  for machine in ["rinser", "capper"] { tab.click("Jam the {machine}") }
+  expect tab.count(css(".cost")) == 5 and tab.value("Rows per page") == "5"
+}
+
 test "undoing the only jam on the log's last page goes back to the page before" with test_tabs {
   tab = open_clean_line()
   for machine in ["capper", "filler", "filler", "filler", "filler", "filler"] {
