@@ -16,6 +16,9 @@ type Deed =
   | start_over
   | replay
   | tick
+  | sort_log(column: Int)
+  | next_page
+  | longer_pages
 
 fn pick<T: Copy + Owned>(edit rng: Rng, choices: [T]) -> T { choices[rng.below(choices.size)] }
 
@@ -31,6 +34,9 @@ fn draw_visit(edit rng: Rng) -> (Deed, Move) {
     :start_over,
     :replay,
     :tick,
+    :sort_log(rng.below(4)),
+    :next_page,
+    :longer_pages,
   ]
   (pick(edit rng, deeds), pick(edit rng, [Move.click(chosen), :left, :right, :home, :end]))
 }
@@ -58,6 +64,16 @@ fn act(tab: BrowserTab, deed: Deed) {
       if tab.count(css(".fixes")) == 0 { replay(tab) }
       for name in tab.texts(css(".fixes .fix")) { tab.click(name) }
       wait(250ms)
+    }
+    :sort_log(column) => tab.click(css(".stoppages th:nth-child({column + 1}) button"))
+    :next_page => if tab.is_visible("Next page") and not tab.is_disabled("Next page") {
+      tab.click("Next page")
+    }
+    :longer_pages => if tab.is_visible("Rows per page") {
+      tab.type("Rows per page", "10")
+
+      // Otherwise the list would take the next key.
+      tab.focus("Start over")
     }
   }
 }
@@ -98,5 +114,29 @@ test "whatever is done in the others, each tab is found just as it was left" {
   for visited, seen in as_left {
     tab.click(visited.title)
     expect look(tab) == seen
+  }
+}
+
+// This gives "A bad morning" eight jams, which is more than a page of its log.
+fn jam_everything(tab: BrowserTab) {
+  for station in Station.all { act(tab, :jam_or_undo(station)) }
+}
+
+test "whatever was done in a tab, starting over makes it behave as it did when it opened" {
+  set_time_limit(120s)
+  var rng = random.new(each(0..3))
+  tab = open_tab("/")
+  tab.set_frame_rate(4)
+  jam_everything(tab)
+  as_opened = look(tab)
+  for _ in 0..6 {
+    for _ in 0..4 {
+      act(tab, draw_visit(edit rng).0)
+      wait(250ms * rng.below(2))
+    }
+
+    tab.click("Start over")
+    jam_everything(tab)
+    expect look(tab) == as_opened
   }
 }
