@@ -68,7 +68,7 @@ view Page() {
         <Timeline shift={session.shift}/>
       </Panel>
       <Panel title="Stoppages" note={stoppage_summary(session.shift)}>
-        <StoppageLog shift={session.shift} scenario={session.scenario}/>
+        <StoppageLog shift={session.shift}/>
       </Panel>
     </div>
     if session.shows_report { <Report shift={session.shift}/> }

@@ -1,4 +1,5 @@
 // Each tab's shift, and the clock that drives the one that's on the screen.
+import extra/data_table
 import ./best_score
 import ./replays
 import ./rules/challenge
@@ -8,6 +9,8 @@ import ./rules/plant { ticks_per_second }
 import ./rules/replay { Fix }
 import ./rules/scenario { Scenario }
 import ./rules/shift { Order, Shift }
+
+pub const rows_on_a_page = 5
 
 // All that a tab keeps while another is open.
 data Tab {
@@ -20,6 +23,8 @@ data Tab {
   time_scale: Int = 1,
   // How much of the next tick has gone by, from 0 to 1, so that things can be drawn between ticks.
   tick_fraction: F64 = 0.0,
+  // The log's order, its page and how many rows that has.
+  log_query: data_table.Query = data_table.Query { page_size: rows_on_a_page },
 }
 
 fn Tab.new(chosen: Scenario) -> Tab {
@@ -38,6 +43,7 @@ pub live recent_shift = @tabs[@open].recent_shift
 pub live is_playing = @tabs[@open].is_playing
 pub live time_scale = @tabs[@open].time_scale
 pub live tick_fraction = @tabs[@open].tick_fraction
+pub live log_query = @tabs[@open].log_query
 pub live study = replays.studies.get(@scenario)
 pub live is_over = @scenario == :challenge and @shift.line.ticks() >= challenge.length
 
@@ -108,3 +114,5 @@ pub fn play_or_pause() {
 }
 
 pub fn set_time_scale(scale: Int) { @tabs[@open].time_scale = scale }
+
+pub fn set_log_query(query: data_table.Query) { @tabs[@open].log_query = query }

@@ -3,10 +3,8 @@ import fields
 import extra/data_table
 import ../figures { clock_time, decimal, seconds }
 import ../rules/plant { Station }
-import ../rules/scenario { Scenario }
 import ../rules/shift { Outcome, Shift, outcome }
-
-const rows_on_a_page = 5
+import ../session { rows_on_a_page }
 
 pub data Entry {
   number: Int,
@@ -19,10 +17,7 @@ pub data Entry {
 
 pub Entry is fields.Fields
 
-pub view StoppageLog(shift: Shift, scenario: Scenario) {
-  // Each tab keeps its own page and order.
-  var queries = List.filled(Scenario.all.size, data_table.Query { page_size: rows_on_a_page })
-
+pub view StoppageLog(shift: Shift) {
   live columns = [
     data_table.column("station", "Machine"),
     data_table.column("began", "At", numeric: true),
@@ -35,9 +30,9 @@ pub view StoppageLog(shift: Shift, scenario: Scenario) {
     @rows,
     entry => "{entry.number}",
     @columns,
-    @queries[Int(scenario)],
+    session.log_query,
     default_sort: "-began",
-    on.query: @queries[Int(scenario)] = value,
+    on.query: session.set_log_query(value),
   )
 
   <data_table.Table
