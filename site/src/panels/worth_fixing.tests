@@ -82,7 +82,7 @@ test "neither a row nor Together does worse if it packs more" {
   expect not tab.is_visible("Does worse")
 }
 
-test "a row still does worse if it loses more and packs fewer" {
+test "a row and Together still do worse if they lose more and pack fewer" {
   tab = open_tab("/")
   tab.set_frame_rate(4)
   tab.click("Two jams at once")
@@ -91,9 +91,14 @@ test "a row still does worse if it loses more and packs fewer" {
   play(tab, 11)
   tab.click("Send mechanic to the packer")
   play(tab, 135)
+
+  // A speed that's changed at the last moment gives a fix that adds nothing to another.
+  tab.type("Rinser speed", "5")
   replay(tab)
   expect fix_rows(tab).last() == "Mechanic sent at once −16.5 (−10)"
   expect text(tab, ".fixes tr:last-child .badge") == "Does worse"
+  expect toggle(tab, ["Mechanic sent at once", "Rinser at 75"])
+    == "Together: gain −16.5, packed −10 Does worse"
 }
 
 test "the filler's fix is to stay at 60" {
