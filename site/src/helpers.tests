@@ -3,11 +3,14 @@ import test_tabs { BrowserTab, css, open_tab, wait }
 // Opens the page, paused, on a line where nothing has gone wrong.
 pub fn open_clean_line() -> BrowserTab { open_paused("Clean line") }
 
+const paused_at_first: List<Text> = ["Two jams at once", "Five-minute shift"]
+
+// Opens the page at the tab with this title, paused and set to 4×.
 pub fn open_paused(scenario: Str) -> BrowserTab {
   tab = open_tab("/")
   tab.set_frame_rate(4)
   tab.click(scenario)
-  tab.click("Pause")
+  if not paused_at_first.has(scenario) { tab.click("Pause") }
   tab.click("4×")
   tab
 }
@@ -33,6 +36,9 @@ pub fn text(tab: BrowserTab, selector: Str) -> Text {
   expect found.size == 1
   found[0]
 }
+
+// The log's "At" column, from the top.
+pub fn log_times(tab: BrowserTab) -> List<Text> { tab.texts(css(".stoppages td:nth-child(2)")) }
 
 pub fn replay(tab: BrowserTab) {
   tab.click("Replay the shift")

@@ -1,5 +1,5 @@
-import test_tabs { BrowserTab, css, open_tab, wait }
-import ../helpers { fix_rows, moment, replay, text }
+import test_tabs { BrowserTab, css, wait }
+import ../helpers { fix_rows, log_times, moment, open_paused, replay, text }
 import ../rules/gains { Gain }
 
 expect headline(par - 25) == "You beat par by 2.5 bottles"
@@ -14,13 +14,6 @@ expect advice_on(1) == "“No capper jams” would have gained the most: 0.1 bot
 expect advice_on(each(0, -10)) == "No single fix gains anything."
 expect advice([]) == "No single fix gains anything."
 
-fn open_challenge() -> BrowserTab {
-  tab = open_tab("/")
-  tab.set_frame_rate(4)
-  tab.click("Five-minute shift")
-  tab
-}
-
 fn play_to_the_end(tab: BrowserTab) {
   tab.click("16×")
   tab.click("Play")
@@ -28,7 +21,7 @@ fn play_to_the_end(tab: BrowserTab) {
 }
 
 test "the shift stops at five minutes, and takes no more orders" with test_tabs {
-  tab = open_challenge()
+  tab = open_paused("Five-minute shift")
   expect tab.is_checked("Random jams") and tab.is_disabled("Random jams")
   play_to_the_end(tab)
   tab.click("Look at the line")
@@ -44,21 +37,21 @@ test "the shift stops at five minutes, and takes no more orders" with test_tabs 
 }
 
 test "trying again puts the latest jam first in the log" with test_tabs {
-  tab = open_challenge()
-  times = css(".stoppages td:nth-child(2)")
+  tab = open_paused("Five-minute shift")
   play_to_the_end(tab)
   tab.click("Look at the line")
   tab.click("At")
-  expect tab.texts(times) == ["0:43", "0:44"]
+  expect log_times(tab) == ["0:43", "0:44"]
   tab.click("See the shift report")
   tab.click("Try again")
   play_to_the_end(tab)
   tab.click("Look at the line")
-  expect tab.texts(times) == ["0:44", "0:43"]
+  expect log_times(tab) == ["0:44", "0:43"]
 }
 
 test "the best score is kept after a reload, and a worse shift doesn't replace it" with test_tabs {
-  tab = open_challenge()
+  set_time_limit(120s)
+  tab = open_paused("Five-minute shift")
   tab.type("Filler speed", "0")
   play_to_the_end(tab)
   [lost, _, best] = tab.texts(css(".report dd")) else panic("the report has three figures")
@@ -76,7 +69,7 @@ test "the best score is kept after a reload, and a worse shift doesn't replace i
 }
 
 test "a finished shift is found as it was left, and its report stays closed" with test_tabs {
-  tab = open_challenge()
+  tab = open_paused("Five-minute shift")
   play_to_the_end(tab)
   tab.click("Look at the line")
   as_left = tab.screen()
@@ -96,7 +89,7 @@ test "a finished shift is found as it was left, and its report stays closed" wit
 }
 
 test "the shift is replayed as it ends, and the report names the first fix" with test_tabs {
-  tab = open_challenge()
+  tab = open_paused("Five-minute shift")
   play_to_the_end(tab)
   expect tab.texts(css(".report dd")) == ["235.0", "66.5", "235.0"]
   expect text(tab, ".advice")
@@ -118,7 +111,7 @@ test "the shift is replayed as it ends, and the report names the first fix" with
 test "replays along the way change neither the shift, its random jams nor the best score"
     with test_tabs {
   set_time_limit(120s)
-  tab = open_challenge()
+  tab = open_paused("Five-minute shift")
   tab.click("16×")
   tab.click("Play")
   for _ in 0..12 {

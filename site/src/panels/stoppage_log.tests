@@ -1,6 +1,6 @@
 import random
 import test_tabs { css }
-import ../helpers { open_clean_line, open_paused, play, replay, text }
+import ../helpers { log_times, open_clean_line, open_paused, play, replay, text }
 
 test "the log shows that a long jam can cost nothing, and a short one a lot" with test_tabs {
   tab = open_clean_line()
@@ -29,9 +29,9 @@ test "a long log is in pages, with the latest jams first" with test_tabs {
     play(tab, 7)
   }
 
-  expect tab.texts(css(".stoppages td:nth-child(2)")) == ["1:05", "0:58", "0:51", "0:44", "0:37"]
+  expect log_times(tab) == ["1:05", "0:58", "0:51", "0:44", "0:37"]
   tab.click("Next page")
-  expect tab.texts(css(".stoppages td:nth-child(2)")) == ["0:30"]
+  expect log_times(tab) == ["0:30"]
 }
 
 test "a jam in a filler that's blocked anyway costs nothing, but isn't called absorbed"
@@ -64,30 +64,28 @@ test "a jam that only outlasts its slack because the filler has stopped isn't ca
 
 test "each tab's log keeps its own order" with test_tabs {
   tab = open_paused("A bad morning")
-  times = css(".stoppages td:nth-child(2)")
-  expect tab.texts(times) == ["1:28", "1:25", "0:50", "0:24"]
+  expect log_times(tab) == ["1:28", "1:25", "0:50", "0:24"]
   tab.click("Two jams at once")
   tab.click("At")
-  expect tab.texts(times) == ["0:28", "0:33"]
+  expect log_times(tab) == ["0:28", "0:33"]
   tab.click("A bad morning")
-  expect tab.texts(times) == ["1:28", "1:25", "0:50", "0:24"]
+  expect log_times(tab) == ["1:28", "1:25", "0:50", "0:24"]
   tab.click("Two jams at once")
-  expect tab.texts(times) == ["0:28", "0:33"]
+  expect log_times(tab) == ["0:28", "0:33"]
 }
 
 test "starting over puts back the order of that tab's log, and of no other" with test_tabs {
   tab = open_paused("A bad morning")
-  times = css(".stoppages td:nth-child(2)")
   for scenario in ["Two jams at once", "A bad morning"] {
     tab.click(scenario)
     tab.click("At")
   }
 
-  expect tab.texts(times) == ["0:24", "0:50", "1:25", "1:28"]
+  expect log_times(tab) == ["0:24", "0:50", "1:25", "1:28"]
   tab.click("Start over")
-  expect tab.texts(times) == ["1:28", "1:25", "0:50", "0:24"]
+  expect log_times(tab) == ["1:28", "1:25", "0:50", "0:24"]
   tab.click("Two jams at once")
-  expect tab.texts(times) == ["0:28", "0:33"]
+  expect log_times(tab) == ["0:28", "0:33"]
 }
 
 test "starting over goes back to five rows a page" with test_tabs {
@@ -108,13 +106,13 @@ test "undoing the only jam on the log's last page goes back to the page before" 
   }
 
   tab.click("Next page")
-  expect tab.texts(css(".stoppages td:nth-child(2)")) == ["0:30"]
+  expect log_times(tab) == ["0:30"]
   tab.click("Undo the capper's jam")
-  expect tab.texts(css(".stoppages td:nth-child(2)")) == ["1:05", "0:58", "0:51", "0:44", "0:37"]
+  expect log_times(tab) == ["1:05", "0:58", "0:51", "0:44", "0:37"]
 
   // It stays on that page when the log grows again.
   tab.click("Jam the packer")
-  expect tab.texts(css(".stoppages td:nth-child(2)")) == ["1:12", "1:05", "0:58", "0:51", "0:44"]
+  expect log_times(tab) == ["1:12", "1:05", "0:58", "0:51", "0:44"]
 }
 
 test "the log and the fixes don't deny a jam that was undone, and its charge is given"

@@ -1,4 +1,4 @@
-import test_tabs { BrowserTab, becomes_true, css, open_tab, wait }
+import test_tabs { BrowserTab, becomes_true, css, wait }
 import ../helpers { open_clean_line, open_paused, play, text, fix_rows, moment, replay }
 import ../rules/plant { Station }
 
@@ -83,10 +83,7 @@ test "neither a row nor Together does worse if it packs more" {
 }
 
 test "a row and Together still do worse if they lose more and pack fewer" {
-  tab = open_tab("/")
-  tab.set_frame_rate(4)
-  tab.click("Two jams at once")
-  tab.click("4×")
+  tab = open_paused("Two jams at once")
   tab.click("Send mechanic to the capper")
   play(tab, 11)
   tab.click("Send mechanic to the packer")
