@@ -37,6 +37,12 @@ pub fn text(tab: BrowserTab, selector: Str) -> Text {
   found[0]
 }
 
+// Each cause in the chart under the line, and the bottles that it has lost.
+pub fn chart_rows(tab: BrowserTab) -> List<Text> {
+  (causes, amounts) = (tab.texts(css(".panel .cause")), tab.texts(css(".panel .amount")))
+  List.filled_by(causes.size, at => "{causes[at]} {amounts[at]}")
+}
+
 // The log's "At" column, from the top.
 pub fn log_times(tab: BrowserTab) -> List<Text> { tab.texts(css(".stoppages td:nth-child(2)")) }
 

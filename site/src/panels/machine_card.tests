@@ -105,6 +105,32 @@ fn slack_shown(tab: BrowserTab, machine: Str) -> (Text, Bool) {
   (text(tab, ".{machine} .reason"), tab.count(css(".{machine} .late")) == 1)
 }
 
+test "a jam that a slow packer covers for over two minutes has minutes of slack" {
+  set_time_limit(120s)
+  tab = open_clean_line()
+  tab.type("Packer speed", "0")
+  play(tab, 210)
+  tab.click("Jam the rinser")
+  expect slack_shown(tab, "rinser") == ("Minutes of slack · fix takes 11 s", false)
+  expect text(tab, ".verdict strong") == "The filler keeps being blocked by the slow packer."
+  expect text(tab, ".verdict span")
+    == "The capper and the labeler are only passing the queue along."
+  play(tab, 40)
+  expect text(tab, ".rinser .reason") == "101 s of slack · fix takes 11 s"
+}
+
+// At 16×, the card is drawn from a copy of the shift that doesn't have the new jam yet.
+test "a random jam shows its slack in the very frame that it strikes" {
+  set_time_limit(120s)
+  tab = open_paused("Five-minute shift")
+  play(tab, 42)
+  tab.set_frame_rate(100)
+  tab.click("16×")
+  tab.click("Play")
+  while tab.count(css(".cost")) == 0 { wait(10ms) }
+  expect text(tab, ".labeler .reason") == "29 s of slack · fix takes 17 s"
+}
+
 test "a jam after the bottleneck shortens the slack of one that the bottleneck covers" {
   tab = open_paused("Nothing's broken")
   tab.click("Jam the packer")

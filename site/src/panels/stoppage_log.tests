@@ -1,6 +1,6 @@
 import random
 import test_tabs { css }
-import ../helpers { log_times, open_clean_line, open_paused, play, replay, text }
+import ../helpers { chart_rows, log_times, open_clean_line, open_paused, play, replay, text }
 
 test "the log shows that a long jam can cost nothing, and a short one a lot" with test_tabs {
   tab = open_clean_line()
@@ -60,6 +60,16 @@ test "a jam that only outlasts its slack because the filler has stopped isn't ca
   play(tab, 20)
   expect tab.texts(css(".stoppages td"))[..4] == ["Rinser", "0:42", "40.5 s", "Idle anyway"]
   expect tab.is_visible("0 of 2 absorbed by the conveyors")
+}
+
+test "the log is sorted by machine in line order, and by time and cost as numbers" with test_tabs {
+  tab = open_paused("A bad morning")
+  tab.click("Machine")
+  expect tab.texts(css(".stoppages td:nth-child(1)")) == ["Rinser", "Filler", "Labeler", "Packer"]
+  tab.click("Lasted")
+  expect tab.texts(css(".stoppages td:nth-child(3)")) == ["8.0 s", "18.6 s", "25.5 s", "46.8 s"]
+  for _ in 0..2 { tab.click("Lost") }
+  expect tab.texts(css(".cost"))[..2] == ["11.5 bottles", "8.0 bottles"]
 }
 
 test "each tab's log keeps its own order" with test_tabs {
@@ -144,6 +154,24 @@ test "a jam that stays isn't counted with its machine's undone one" with test_ta
   tab.click("Send mechanic to the capper")
   play(tab, 60)
   expect text(tab, ".undone") == "Undone jams: 46.0 bottles"
+}
+
+test "the total for undone jams grows while a rinser's gap is still arriving" with test_tabs {
+  set_time_limit(120s)
+  tab = open_clean_line()
+  tab.click("Jam the capper")
+  play(tab, 24)
+  tab.click("Undo the capper's jam")
+  play(tab, 66)
+  tab.click("Jam the rinser")
+  play(tab, 30)
+  tab.click("Undo the rinser's jam")
+  expect text(tab, ".undone") == "Undone jams: 20.0 bottles"
+  play(tab, 3)
+  expect text(tab, ".undone") == "Undone jams: 23.0 bottles"
+  play(tab, 27)
+  expect text(tab, ".undone") == "Undone jams: 26.0 bottles"
+  expect chart_rows(tab)[..2] == ["Rinser jams 16.0", "Capper jams 10.0"]
 }
 
 test "nothing is said of undone jams that were charged nothing" with test_tabs {

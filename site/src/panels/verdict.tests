@@ -1,5 +1,5 @@
 import test_tabs { css }
-import ../helpers { open_clean_line, open_paused, play, text }
+import ../helpers { chart_rows, fix_rows, open_clean_line, open_paused, play, replay, text }
 import ../rules/plant { Speed }
 import ../rules/scenario { Scenario }
 import ../rules/shift { Order }
@@ -19,6 +19,46 @@ test "a packer's jam is absorbed at first, and then blamed across the machines b
   expect text(tab, ".verdict strong") == "The filler is blocked by the packer's jam."
   expect text(tab, ".blame text") == "7.0 s charged"
   expect tab.attribute(css(".blame .tip"), "transform") == "translate(1323)"
+}
+
+test "the jams that are being absorbed are counted, until there's only one to name" {
+  tab = open_paused("Two jams at once")
+  expect text(tab, ".verdict")
+    == "The filler is running flat out. So far, the conveyors are absorbing 2 jams."
+  for machine in ["rinser", "filler", "labeler"] {
+    expect text(tab, ".{machine} .reason") == "Keeping up"
+  }
+
+  tab.click("Send mechanic to the capper")
+  play(tab, 11)
+  expect text(tab, ".verdict span") == "So far, the conveyors are absorbing the packer's jam."
+}
+
+test "the filler's own jam counts at once, and the capper's when the conveyor has filled up" {
+  tab = open_clean_line()
+  tab.click("Jam the filler")
+  play(tab, 3)
+  expect text(tab, ".verdict")
+    == "The filler is jammed. No conveyor can absorb that, so every second counts."
+  play(tab, 3)
+  expect text(tab, ".filler .reason") == "Just mended"
+  play(tab, 1)
+  expect text(tab, ".filler .reason") == "Keeping up"
+  tab.click("Jam the capper")
+  play(tab, 20)
+  expect text(tab, ".verdict")
+    == "The filler is blocked by the capper's jam. The conveyor between them has filled up."
+}
+
+test "a slow rinser is named in the banner, the chart and the fixes" {
+  tab = open_clean_line()
+  tab.type("Rinser speed", "0")
+  play(tab, 90)
+  expect text(tab, ".verdict")
+    == "The filler keeps being starved by the slow rinser. The queue of rinsed bottles has run out."
+  replay(tab)
+  expect chart_rows(tab) == ["Rinser too slow 28.0"]
+  expect fix_rows(tab) == ["Rinser at 75 28.0 (+17)"]
 }
 
 test "a rinser's gap is drawn crossing the conveyor, and is blamed after the repair" {

@@ -61,7 +61,15 @@ test "having no jams doesn't do worse for having brought a reject forward" {
   tab.click("Send mechanic to the packer")
   play(tab, 20)
   replay(tab)
-  expect fix_rows(tab).has("No packer jams −1.0 (+17)") and not tab.is_visible("Does worse")
+  expect fix_rows(tab) == [
+    "Mechanic sent at once 0.0 (0)",
+    "A mechanic at every machine 0.0 (+6)",
+    "No packer jams −1.0 (+17)",
+  ]
+  expect not tab.is_visible("Does worse")
+
+  // A negative gain is red all the same.
+  expect tab.texts(css(".fixes .worse .gain")) == ["−1.0"]
 }
 
 test "neither a row nor Together does worse if it packs more" {
@@ -106,6 +114,15 @@ test "the filler's fix is to stay at 60" {
   play(tab, 90)
   replay(tab)
   expect fix_rows(tab) == ["Filler at 60 20.0 (+20)"] and tab.count(css(".together")) == 0
+}
+
+test "a speed that's put back before any time passes still has its row" {
+  tab = open_clean_line()
+  tab.type("Packer speed", "5")
+  tab.type("Packer speed", "4")
+  play(tab, 30)
+  replay(tab)
+  expect fix_rows(tab) == ["Packer at 75 0.0 (0)"]
 }
 
 test "a tab's panel keeps to its moment, until it's renewed or the tab is started over" {
