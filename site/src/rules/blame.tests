@@ -1,5 +1,6 @@
 // Overlapping troubles, judged from outside by mending jams in a copy of the line. The claims say
 // who is charged in terms of queues. These ask whether that's who is really stopping the filler.
+import ./helpers { with_only }
 import ./plant { Speed, Station }
 
 type Second = Int where 0 <= it < 60
@@ -17,14 +18,10 @@ fn make_trouble(edit line: Line, troubles: [Trouble; 5], tick: Int) {
   }
 }
 
-fn would_work_with_only(take line: Line, kept: Cause) -> Bool {
-  for station in Station.all {
-    if station != kept.station or not kept.is_jam() { line.mend(station) }
-  }
-
-  worked = line.worked
-  line.tick()
-  line.worked > worked
+fn would_work_with_only(line: Line, kept: Cause) -> Bool {
+  var next = with_only(line, kept)
+  next.tick()
+  next.worked > line.worked
 }
 
 // Runs two minutes of trouble twice, so that the second starts on the conveyors that the first

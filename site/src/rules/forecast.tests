@@ -1,19 +1,14 @@
+import ./helpers { cost_of_waiting, line_after, with_only }
 import ./plant { Cause, Speed }
-
-fn running_line() -> Line {
-  var line = Line()
-  for _ in 0..300 { line.tick() }
-  line
-}
 
 // Each conveyor gives 14 s, and the labeler and the packer each have a bottle to finish first.
 test "the further a jam is from the filler, the longer it takes to be felt" {
-  line = running_line()
+  line = line_after(30)
   expect Station.all.filter_map(station => ticks_of_grace(line, station)) == [140, 0, 140, 290, 430]
 }
 
 test "a forecast ignores the other jams, but not the room that they've used up" {
-  var line = running_line()
+  var line = line_after(30)
   _ = line.jam(:capper)
   expect ticks_of_grace(line, :packer) == 430
   for _ in 0..100 { line.tick() }
@@ -31,23 +26,11 @@ test "beside a slow machine, a jam is free if it's mended within its slack, and 
   // Even after the capper, it has over 15 bottles to spare, which take 1.5 s each.
   expect grace >= 225
   ticks_late = each(0, 1)
-  for _ in 0..grace + ticks_late { line.tick() }
-  line.mend(station)
-  while line.may_yet_charge(jam) { line.tick() }
-  expect line.charged(jam) == ticks_late
+  expect cost_of_waiting(line, jam, grace + ticks_late) == ticks_late
 }
 
 type Tick = Int where 0 <= it < 400
 data Trouble { speed: Speed, jams_at: Tick? }
-
-// What it costs from now on to leave a jam for this long, with no other repair or order.
-fn cost_of_waiting(take line: Line, jam: Cause, ticks: Int) -> Int {
-  charged = line.charged(jam)
-  for _ in 0..ticks { line.tick() }
-  line.mend(jam.station)
-  while line.may_yet_charge(jam) { line.tick() }
-  line.charged(jam) - charged
-}
 
 fn expect_true_slack(line: Line, jam: Cause) {
   slack = ticks_of_slack(line, jam.station)
@@ -56,10 +39,7 @@ fn expect_true_slack(line: Line, jam: Cause) {
     return
   }
 
-  var alone = line
-  for other in Station.all {
-    if other != jam.station { alone.mend(other) }
-  }
+  alone = with_only(line, jam)
 
   // A rinser's gap takes six seconds to be charged, and that has to fall within the horizon.
   wait = slack else (horizon - if jam.station == :rinser { 60 } else { 0 })

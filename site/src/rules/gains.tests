@@ -1,10 +1,7 @@
+import ./helpers { run_until }
 import ./scenario { Scenario }
 import ./plant { Cause }
 import ./shift { Order, outcome }
-
-fn run_until(edit shift: Shift, minutes: Int, seconds: Int) {
-  for _ in shift.line.ticks()..(minutes * 60 + seconds) * 10 { shift.tick() }
-}
 
 fn rows(shift: Shift) -> List<(Fix, Int, Int)> {
   Recording(shift).ranked().map(row => (row.fix, row.gain.tenths, row.gain.packed))

@@ -1,12 +1,12 @@
+import ./helpers { run, shift_after }
 import ./shift { Order, Shift }
 
 // Gives an order to a running line, and returns each different row of lamps that then shows in the
 // ten seconds after `seconds`.
 fn lamps_after(order: Order, seconds: Int) -> List<List<State>> {
-  var shift = Shift(1), seen = List<List<State>>()
-  for _ in 0..300 { shift.tick() }
+  var shift = shift_after(30), seen = List<List<State>>()
   shift.follow(order)
-  for _ in 0..seconds * 10 { shift.tick() }
+  run(edit shift, seconds)
   for _ in 0..100 {
     shift.tick()
     row = shift.lamps.map(lamp => lamp.state)

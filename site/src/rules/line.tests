@@ -1,12 +1,4 @@
-fn run(edit line: Line, seconds: Int) {
-  for _ in 0..seconds * 10 { line.tick() }
-}
-
-fn running_line() -> Line {
-  var line = Line()
-  run(edit line, 60)
-  line
-}
+import ./helpers { line_after, run }
 
 // Jams a machine for a while, and mends it.
 fn stop(edit line: Line, station: Station, seconds: Int) -> Cause {
@@ -25,7 +17,7 @@ fn charged_in_a_minute(edit line: Line, slow: Station) -> Int {
 }
 
 test "a healthy line loses no time" {
-  line = running_line()
+  line = line_after(60)
   expect line.idle == 0
 
   // The first bottle takes 1 s to fill, 18 s on three belts and 2.4 s in three machines.
@@ -33,7 +25,7 @@ test "a healthy line loses no time" {
 }
 
 test "a jam in the filler costs every second that it lasts" {
-  var line = running_line()
+  var line = line_after(60)
   jam = stop(edit line, :filler, 9)
   run(edit line, 60)
   expect line.charged(jam) == 90 and line.idle == 90
@@ -42,7 +34,7 @@ test "a jam in the filler costs every second that it lasts" {
 // A conveyor holds 20 bottles, of which 6 are moving anyway, so each absorbs 14 seconds.
 test "a minute's jam costs what the conveyors on the way to the filler can't absorb" {
   (station, conveyors) = each((Station.rinser, 1), (:capper, 1), (:labeler, 2), (:packer, 3))
-  var line = running_line()
+  var line = line_after(60)
   jam = stop(edit line, station, 60)
   run(edit line, 120)
   expect line.idle == line.charged(jam)
@@ -53,14 +45,14 @@ test "a minute's jam costs what the conveyors on the way to the filler can't abs
 
 test "a jam that the conveyors absorb is charged nothing" {
   (station, seconds) = each((Station.rinser, 13), (:capper, 13), (:labeler, 27), (:packer, 41))
-  var line = running_line()
+  var line = line_after(60)
   _ = stop(edit line, station, seconds)
   run(edit line, 120)
   expect line.idle == 0
 }
 
 test "a gap that reaches the filler after the repair is still charged to the jam" {
-  var line = running_line()
+  var line = line_after(60)
   jam = stop(edit line, :rinser, 18)
   expect line.idle == 0
   run(edit line, 3)
@@ -68,7 +60,7 @@ test "a gap that reaches the filler after the repair is still charged to the jam
 }
 
 test "two jams that make one gap are each charged their own part of it" {
-  var line = running_line()
+  var line = line_after(60)
   first = stop(edit line, :rinser, 30)
   second = stop(edit line, :rinser, 8)
   run(edit line, 60)
@@ -76,7 +68,7 @@ test "two jams that make one gap are each charged their own part of it" {
 }
 
 test "a jam in a machine that's blocked anyway is charged nothing" {
-  var line = running_line()
+  var line = line_after(60)
   packer_jam = line.jam(:packer) else panic("it wasn't jammed")
   run(edit line, 50)
   _ = stop(edit line, each(Station.filler, :capper, :labeler), 30)
@@ -93,7 +85,7 @@ test "a jam in the rinser as the shift starts doesn't make it look slow" {
 }
 
 test "the blame moves to the nearer jam once the further one is mended" {
-  var line = running_line()
+  var line = line_after(60)
   _ = line.jam(:packer)
   run(edit line, 50)
   capper_jam = line.jam(:capper)
@@ -104,7 +96,7 @@ test "the blame moves to the nearer jam once the further one is mended" {
 
 test "a slow machine is charged the difference in speed" {
   station = each(Station.rinser, :capper, :labeler, :packer)
-  var line = running_line()
+  var line = line_after(60)
   line.set_speed(station, :slow)
   run(edit line, 150)
   expect charged_in_a_minute(edit line, station) == 200
@@ -113,7 +105,7 @@ test "a slow machine is charged the difference in speed" {
 
 test "of two slow machines, the slower one is charged it all" {
   (slow, slower) = each((Station.capper, Station.packer), (:packer, :capper), (:rinser, :labeler))
-  var line = running_line()
+  var line = line_after(60)
   line.set_speed(slow, :easy)
   line.set_speed(slower, :crawl)
   run(edit line, 200)
@@ -147,7 +139,7 @@ test "of any two slow machines, the slower is charged it all, even while the res
   slower = each(Station.rinser, :capper, :labeler, :packer)
   speeds = each((Speed.easy, Speed.slow), (:easy, :crawl), (:slow, :crawl))
   if slow == slower { return }
-  var line = running_line()
+  var line = line_after(60)
   for station in Station.all { line.set_speed(station, :racing) }
   line.set_speed(slow, speeds.0)
   line.set_speed(slower, speeds.1)
@@ -175,7 +167,7 @@ test "whatever has happened, a line that has settled only charges its slowest ma
 }
 
 test "a slow machine stops being charged for another's waits when it's sped up, or runs dry" {
-  var line = running_line()
+  var line = line_after(60)
   line.set_speed(:capper, :easy)
   line.set_speed(:labeler, :slow)
   run(edit line, 300)
@@ -186,7 +178,7 @@ test "a slow machine stops being charged for another's waits when it's sped up, 
 }
 
 test "a slow machine that's sped up while it's jammed isn't charged for being slow" {
-  var line = running_line()
+  var line = line_after(60)
   line.set_speed(:capper, :slow)
   line.set_speed(:packer, :crawl)
   run(edit line, 400)
@@ -199,7 +191,7 @@ test "a slow machine that's sped up while it's jammed isn't charged for being sl
 }
 
 test "a machine that keeps up isn't called slow when the one before it is turned down" {
-  var line = running_line()
+  var line = line_after(60)
   line.set_speed(:capper, :racing)
   line.set_speed(:labeler, :rated)
   jam = stop(edit line, :labeler, 40)
@@ -246,7 +238,7 @@ test "a lone jam is charged exactly what the line would have made without it" (
   seconds: Seconds,
   head_start: u8,
 ) {
-  var line = running_line()
+  var line = line_after(60)
   for _ in 0..head_start { line.tick() }
   var twin = copy line
   jam = stop(edit line, station, seconds)
@@ -280,7 +272,7 @@ test "when the filler catches up after a short jam, the slow machine is charged 
   slow = each(Station.rinser, :capper, :labeler, :packer)
   station = each(Station.all)
   if station == slow { return }
-  var line = running_line()
+  var line = line_after(60)
   line.set_speed(slow, each(Speed.crawl, :slow, :easy))
   run(edit line, 400)
   var twin = copy line
@@ -301,7 +293,7 @@ test "beside a slow machine, a lone jam is charged the time that it cost that ma
 ) {
   set_time_limit(120s)
   slow = each(Station.rinser, :capper, :labeler, :packer)
-  var settled = running_line()
+  var settled = line_after(60)
   settled.set_speed(slow, each(Speed.crawl, :slow, :easy))
   run(edit settled, 400)
   for _ in 0..head_start { settled.tick() }

@@ -1,6 +1,4 @@
-fn run(edit line: Line, seconds: Int) {
-  for _ in 0..seconds * 10 { line.tick() }
-}
+import ./helpers { run }
 
 fn rows(line: Line) -> List<(Station, Kind, Int)> {
   ranked(line).map(loss => (loss.source.station, loss.source.kind, loss.tenths))

@@ -1,62 +1,54 @@
-fn run(edit shift: Shift, ticks: Int) {
-  for _ in 0..ticks { shift.tick() }
-}
-
-fn running_shift() -> Shift {
-  var shift = Shift(1)
-  run(edit shift, 600)
-  shift
-}
+import ./helpers { cost_of_waiting, run_ticks, shift_after, with_only }
 
 fn is_jammed(shift: Shift, station: Station) -> Bool { shift.line.machine(station).jam is not none }
 
 test "a jam stays until the mechanic has walked there and mended it" {
-  var shift = running_shift()
+  var shift = shift_after(60)
   shift.follow(:jam(:packer))
-  run(edit shift, 1000)
+  run_ticks(edit shift, 1000)
   expect is_jammed(shift, :packer)
 
   // It's 7.5 s from the filler to the packer, which takes 15 s to mend.
   expect shift.ticks_to_mend(:packer) == 225
   shift.follow(:send_mechanic(:packer))
-  run(edit shift, 224)
+  run_ticks(edit shift, 224)
   expect is_jammed(shift, :packer)
-  run(edit shift, 1)
+  run_ticks(edit shift, 1)
   expect not is_jammed(shift, :packer)
 }
 
 test "the mechanic mends the machine that she's standing at without being asked" {
-  var shift = running_shift()
+  var shift = shift_after(60)
   shift.follow(:jam(:filler))
-  run(edit shift, 200)
+  run_ticks(edit shift, 200)
   expect shift.line.idle == 60
 }
 
 test "a repair that's left goes on from where it got to, and the next starts afresh" {
-  var shift = running_shift()
+  var shift = shift_after(60)
   shift.follow(:jam(:filler))
-  run(edit shift, 40)
+  run_ticks(edit shift, 40)
   shift.follow(:send_mechanic(:rinser))
-  run(edit shift, 100)
+  run_ticks(edit shift, 100)
   expect is_jammed(shift, :filler) and shift.mechanic.work_left(:filler) == 20
   shift.follow(:send_mechanic(:filler))
-  run(edit shift, 45)
+  run_ticks(edit shift, 45)
   expect not is_jammed(shift, :filler) and shift.mechanic.work_left(:filler) == 60
 }
 
 test "the mechanic can turn round between machines" {
-  var shift = running_shift()
+  var shift = shift_after(60)
   shift.follow(:send_mechanic(:packer))
-  run(edit shift, 10)
+  run_ticks(edit shift, 10)
   shift.follow(:send_mechanic(:rinser))
-  run(edit shift, 34)
+  run_ticks(edit shift, 34)
   expect not shift.mechanic.has_arrived()
-  run(edit shift, 1)
+  run_ticks(edit shift, 1)
   expect shift.mechanic.has_arrived()
 }
 
 test "jamming a machine twice makes one stoppage" {
-  var shift = running_shift()
+  var shift = shift_after(60)
   shift.follow(:jam(:capper))
   shift.follow(:jam(:capper))
   expect shift.stoppages
@@ -65,56 +57,56 @@ test "jamming a machine twice makes one stoppage" {
 
 test "a rinser's jam isn't judged until its gap has crossed the conveyor" {
   (delay, verdict) = each((0, Outcome.absorbed), (60, :costly))
-  var shift = running_shift()
+  var shift = shift_after(60)
   shift.follow(:jam(:rinser))
-  run(edit shift, delay)
+  run_ticks(edit shift, delay)
   shift.follow(:send_mechanic(:rinser))
   expect outcome(shift.line, shift.stoppages[0]) == :ongoing
-  run(edit shift, 110)
+  run_ticks(edit shift, 110)
   expect outcome(shift.line, shift.stoppages[0]) == :closing_in
-  run(edit shift, 60)
+  run_ticks(edit shift, 60)
   expect outcome(shift.line, shift.stoppages[0]) == verdict
 }
 
 test "a jam that cost nothing is only called absorbed if the filler ran meanwhile" {
   (is_filler_jammed, verdict) = each((false, Outcome.absorbed), (true, Outcome.hidden))
   station = each(Station.rinser, :capper, :labeler, :packer)
-  var shift = running_shift()
+  var shift = shift_after(60)
   shift.follow(:jam(station))
   shift.follow(:send_mechanic(station))
   if is_filler_jammed { shift.follow(:jam(:filler)) }
-  run(edit shift, 300)
+  run_ticks(edit shift, 300)
   expect outcome(shift.line, shift.stoppages[0]) == verdict
 }
 
 test "a gap that's too long isn't absorbed just because the filler is jammed as it arrives" {
-  var shift = running_shift()
+  var shift = shift_after(60)
   shift.follow(:jam(:rinser))
-  run(edit shift, 60)
+  run_ticks(edit shift, 60)
   shift.follow(:send_mechanic(:rinser))
-  run(edit shift, 110)
+  run_ticks(edit shift, 110)
   expect outcome(shift.line, shift.stoppages[0]) == :closing_in
   shift.follow(:jam(:filler))
-  run(edit shift, 60)
+  run_ticks(edit shift, 60)
   expect outcome(shift.line, shift.stoppages[0]) == :hidden
 }
 
 test "turning the filler down lets the conveyors absorb a longer jam" {
-  var shift = running_shift()
+  var shift = shift_after(60)
   shift.follow(:jam(:capper))
   shift.follow(:set_speed(:filler, :crawl))
-  run(edit shift, 100)
+  run_ticks(edit shift, 100)
   shift.follow(:send_mechanic(:capper))
-  run(edit shift, 110)
+  run_ticks(edit shift, 110)
   stoppage = shift.stoppages[0]
   expect shift.line.downtime(stoppage.jam) == 205 and outcome(shift.line, stoppage) == :absorbed
 }
 
 test "beside a slow machine, a jam that uses all of its slack is still absorbed" {
   (ticks_over, verdict) = each((0, Outcome.absorbed), (1, Outcome.costly))
-  var shift = running_shift()
+  var shift = shift_after(60)
   shift.follow(:set_speed(:capper, :slow))
-  run(edit shift, 600 + each(0..15))
+  run_ticks(edit shift, 600 + each(0..15))
   shift.follow(:jam(:labeler))
   stoppage = shift.stoppages[0]
   while shift.line.downtime(stoppage.jam) < stoppage.slack + ticks_over { shift.tick() }
@@ -125,23 +117,11 @@ test "beside a slow machine, a jam that uses all of its slack is still absorbed"
 type Tick = Int where 0 <= it < 600
 data Trouble { speed: Speed, jams_at: Tick, lasts: Tick }
 
-// What a jam that has just begun would cost with every other jam mended.
-fn cost_alone(take line: Line, jam: Cause, lasts: Int) -> Int {
-  for station in Station.all {
-    if station != jam.station { line.mend(station) }
-  }
-
-  for _ in 0..lasts { line.tick() }
-  line.mend(jam.station)
-  while line.may_yet_charge(jam) { line.tick() }
-  line.charged(jam)
-}
-
 test "a free jam is called absorbed just when the filler ran, and it would have been free alone" (
   troubles: [Trouble; 5],
 ) {
   set_time_limit(120s)
-  var shift = running_shift(), costs_alone = List<Int>(), ran_during = Set<Cause>()
+  var shift = shift_after(60), costs_alone = List<Int>(), ran_during = Set<Cause>()
   for at, station in Station.all { shift.follow(:set_speed(station, troubles[at].speed)) }
   for tick in 0..1300 {
     for at, station in Station.all {
@@ -149,7 +129,7 @@ test "a free jam is called absorbed just when the filler ran, and it would have 
       if tick == trouble.jams_at {
         shift.follow(:jam(station))
         jam = Cause { station, jam: shift.line.jam_count }
-        costs_alone.push(cost_alone(shift.line, jam, trouble.lasts))
+        costs_alone.push(cost_of_waiting(with_only(shift.line, jam), jam, trouble.lasts))
       }
 
       if tick == trouble.jams_at + trouble.lasts { shift.line.mend(station) }
@@ -186,7 +166,7 @@ fn capper_jams_in_an_hour(speed: Speed) -> Int {
 
 test "machines only jam by themselves when that's allowed, and more often when they race" {
   var shift = Shift(1)
-  run(edit shift, 6000)
+  run_ticks(edit shift, 6000)
   expect shift.stoppages.is_empty()
 
   // At 75 a minute there's a jam in 125 bottles on average, and at 120 there's one in 60.
@@ -195,16 +175,16 @@ test "machines only jam by themselves when that's allowed, and more often when t
 }
 
 test "the journal has each change of speed, jam and repair, but no order that changed nothing" {
-  var shift = running_shift()
+  var shift = shift_after(60)
   shift.follow(:set_speed(:capper, :brisk))
   shift.follow(:set_speed(:filler, :racing))
   shift.follow(:set_speed(:packer, :fast))
   shift.follow(:jam(:filler))
   shift.follow(:jam(:filler))
-  run(edit shift, 60)
+  run_ticks(edit shift, 60)
   shift.follow(:jam(:filler))
   shift.follow(:send_mechanic(:rinser))
-  run(edit shift, 200)
+  run_ticks(edit shift, 200)
   expect shift.journal == [
     Entry { tick: 600, change: :set_speed(:packer, :fast) },
     Entry { tick: 600, change: :jam(:filler) },
@@ -216,7 +196,7 @@ test "the journal has each change of speed, jam and repair, but no order that ch
 test "the journal's jams are those in the log, including the random ones" {
   var shift = Shift(1)
   shift.follow(:allow_breakdowns(true))
-  run(edit shift, 3000)
+  run_ticks(edit shift, 3000)
   logged = shift.stoppages.map(stoppage => Entry {
     tick: stoppage.began,
     change: :jam(stoppage.jam.station),
@@ -226,10 +206,10 @@ test "the journal's jams are those in the log, including the random ones" {
 }
 
 test "an undone jam leaves its machine and the log, and no other jam does" {
-  var shift = running_shift()
+  var shift = shift_after(60)
   shift.follow(:jam(:capper))
   shift.follow(:send_mechanic(:capper))
-  run(edit shift, 200)
+  run_ticks(edit shift, 200)
   shift.follow(:jam(:capper))
   shift.follow(:jam(:packer))
   shift.follow(:undo_jam(:capper))
@@ -240,12 +220,12 @@ test "an undone jam leaves its machine and the log, and no other jam does" {
 }
 
 test "the work on an undone jam is dropped, even if the mechanic has left it" {
-  var shift = running_shift()
+  var shift = shift_after(60)
   shift.follow(:jam(:filler))
   shift.follow(:jam(:capper))
-  run(edit shift, 40)
+  run_ticks(edit shift, 40)
   shift.follow(:send_mechanic(:capper))
-  run(edit shift, 55)
+  run_ticks(edit shift, 55)
   expect (shift.mechanic.work_left(:filler), shift.mechanic.work_left(:capper)) == (20, 50)
   shift.follow(:undo_jam(:filler))
   expect (shift.mechanic.work_left(:filler), shift.mechanic.work_left(:capper)) == (60, 50)
@@ -253,21 +233,21 @@ test "the work on an undone jam is dropped, even if the mechanic has left it" {
 }
 
 test "the idle time that an undone jam was charged stays charged to it" {
-  var shift = running_shift()
+  var shift = shift_after(60)
   shift.follow(:send_mechanic(:packer))
   shift.follow(:jam(:filler))
-  run(edit shift, 100)
+  run_ticks(edit shift, 100)
   shift.follow(:undo_jam(:filler))
-  run(edit shift, 100)
+  run_ticks(edit shift, 100)
   expect shift.line.idle == 100 and shift.line.charged(Cause { station: :filler, jam: 1 }) == 100
   expect shift.stoppages.is_empty()
 }
 
 test "a random jam can't be undone, even after a press of Jam, or where her own jam was before" {
-  var shift = running_shift()
+  var shift = shift_after(60)
   shift.follow(:jam(:labeler))
   shift.follow(:send_mechanic(:labeler))
-  run(edit shift, 300)
+  run_ticks(edit shift, 300)
   expect not is_jammed(shift, :labeler)
   shift.follow(:allow_breakdowns(true))
   while not is_jammed(shift, :labeler) {
@@ -301,14 +281,14 @@ fn labeler_jams(shift: Shift) -> List<Int> {
 test "a random jam that falls due during her own can't be dodged by undoing hers" {
   var shift = labeler_about_to_give_out()
   shift.follow(:jam(:labeler))
-  run(edit shift, each(1, 50))
+  run_ticks(edit shift, each(1, 50))
   shift.follow(:undo_jam(:labeler))
   expect not is_jammed(shift, :labeler)
 
   // Nor does it help to jam the machine again before the random jam can strike.
   if each(false, true) {
     shift.follow(:jam(:labeler))
-    run(edit shift, 20)
+    run_ticks(edit shift, 20)
     shift.follow(:undo_jam(:labeler))
   }
 
@@ -324,6 +304,6 @@ test "if her jam is mended, that does for a random one that fell due meanwhile" 
   while is_jammed(shift, :labeler) { shift.tick() }
   shift.follow(:jam(:labeler))
   shift.follow(:undo_jam(:labeler))
-  run(edit shift, 50)
+  run_ticks(edit shift, 50)
   expect labeler_jams(shift) == [began]
 }
