@@ -2,8 +2,9 @@
 import fields
 import extra/data_table
 import ../figures { clock_time, decimal, seconds }
+import ../rules/jam_log { Outcome, outcome }
 import ../rules/plant { Station }
-import ../rules/shift { Outcome, Shift, outcome }
+import ../rules/shift { Shift }
 import ../session { rows_on_a_page }
 
 pub data Entry {
@@ -25,7 +26,7 @@ pub view StoppageLog(shift: Shift) {
     data_table.column("cost", "Lost", numeric: true),
   ]
   live rows = entries(shift)
-  live undone = shift.charged_to_undone()
+  live undone = shift.log.charged_to_undone(shift.line)
   live table = data_table.table(
     @rows,
     entry => "{entry.number}",
@@ -59,12 +60,12 @@ pub view StoppageLog(shift: Shift) {
 
 pub fn stoppage_summary(shift: Shift) -> Text {
   absorbed = entries(shift).count(entry => entry.outcome == :absorbed)
-  "{absorbed} of {shift.stoppages.size} absorbed by the conveyors"
+  "{absorbed} of {shift.log.stoppages.size} absorbed by the conveyors"
 }
 
 fn entries(shift: Shift) -> List<Entry> {
-  List.filled_by(shift.stoppages.size, number => {
-    stoppage = shift.stoppages[number]
+  List.filled_by(shift.log.stoppages.size, number => {
+    stoppage = shift.log.stoppages[number]
     jam = stoppage.jam
     Entry {
       number,

@@ -206,7 +206,7 @@ fn expect_true_words(shift: Shift) {
 
   cause = line.stopped_by() else return
   expect words.contains(cause.station.name)
-  if shift.was_undone(cause) and line.machine(cause.station).jam is none {
+  if shift.log.was_undone(cause) and line.machine(cause.station).jam is none {
     expect not words.contains("is jammed") and not words.contains("mended")
   }
 }

@@ -1,9 +1,10 @@
 // Worked cases of which jams a bottleneck covers, and what it's charged for them.
 import ./helpers { run, run_until }
+import ./jam_log { Outcome, outcome }
 import ./losses
 import ./plant { Cause, Speed, ticks_per_second }
 import ./scenario { Scenario }
-import ./shift { Outcome, Shift, outcome }
+import ./shift { Shift }
 
 // Jams a machine, and sends the mechanic there after `delay` seconds.
 fn jam_and_send(edit shift: Shift, station: Station, delay: Int = 0) -> Cause {
@@ -22,13 +23,13 @@ test "the slow labeler covers a short jam in any machine before it" {
   jam = jam_and_send(edit shift, station, delay)
   run_until(edit shift, 4, 50)
   expect (shift.line.charged(jam), too_slow(shift, :labeler), shift.line.packed) == (0, 628, 178)
-  expect outcome(shift.line, shift.stoppages[0]) == verdict
+  expect outcome(shift.line, shift.log.stoppages[0]) == verdict
 }
 
 test "a capper's jam pays once the slow labeler is down to four bottles" {
   var shift = Scenario.slow_machine.open()
   shift.follow(:jam(:capper))
-  jam = shift.stoppages[0].jam
+  jam = shift.log.stoppages[0].jam
   run(edit shift, 1)
   for _ in 0..39 * ticks_per_second {
     shift.tick()
@@ -101,7 +102,7 @@ test "a covered jam stays free, whether or not the filler catches up" {
   run(edit spared, 149)
   expect shift.line.idle - spared.line.idle == ticks_behind
   expect (shift.line.packed, spared.line.packed) == packed
-  expect shift.line.charged(jam) == 0 and outcome(shift.line, shift.stoppages[0]) == :absorbed
+  expect shift.line.charged(jam) == 0 and outcome(shift.line, shift.log.stoppages[0]) == :absorbed
 }
 
 test "jams that never leave a slow machine short of work don't put the wrong machine first" {
@@ -117,7 +118,7 @@ test "jams that never leave a slow machine short of work don't put the wrong mac
   chart =
     losses.ranked(shift.line).map(loss => (loss.source.station, loss.source.kind, loss.tenths))
   expect chart[0] == (:labeler, :pace, 2048)
-  expect shift.stoppages.size == 20 and chart.all(row => row.1 != :jams)
+  expect shift.log.stoppages.size == 20 and chart.all(row => row.1 != :jams)
 }
 
 // README.md quotes these figures.
@@ -129,7 +130,7 @@ test "a slow machine is charged for the slack that an absorbed jam used up" {
   shift.follow(:jam(:packer))
   run(edit shift, 570)
   run(edit spared, 570)
-  expect outcome(shift.line, shift.stoppages[0]) == :absorbed
+  expect outcome(shift.line, shift.log.stoppages[0]) == :absorbed
   expect (shift.line.packed, spared.line.packed) == (466, 484)
 
   pace = Cause { station: :packer }

@@ -1,8 +1,8 @@
 // The five-minute shift, and the score to beat in it.
+import ./jam_log { outcome }
 import ./losses
 import ./plant { ticks_per_second }
 import ./scenario { Scenario }
-import ./shift { outcome }
 
 pub const length = 5 * 60 * ticks_per_second
 
@@ -13,7 +13,7 @@ fn first_come_first_served() -> Int {
   var shift = Scenario.challenge.open()
   for _ in 0..length {
     shift.tick()
-    oldest = shift.stoppages.first_where(stoppage => outcome(shift.line, stoppage) == :ongoing)
+    oldest = shift.log.stoppages.first_where(stoppage => outcome(shift.line, stoppage) == :ongoing)
     if oldest?.jam.station is some(station) { shift.follow(:send_mechanic(station)) }
   }
 

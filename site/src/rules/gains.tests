@@ -1,7 +1,8 @@
 import ./helpers { run_until }
+import ./jam_log { outcome }
 import ./scenario { Scenario }
 import ./plant { Cause }
-import ./shift { Order, outcome }
+import ./shift { Order }
 
 fn rows(shift: Shift) -> List<(Fix, Int, Int)> {
   Recording(shift).ranked().map(row => (row.fix, row.gain.tenths, row.gain.packed))
@@ -42,8 +43,8 @@ test "the bad morning is replayed from before its tab opens" {
   expect together(shift, [:no_jams(:rinser), :no_jams(:packer)]) == (210, 22)
   expect together(shift, [:sent_at_once, :mechanic_at_each]) == (235, 24)
   expect together(shift, rows(shift).map(row => row.0)) == (355, 36)
-  expect outcome(shift.line, shift.stoppages[0]) == :absorbed
-  expect shift.line.charged(shift.stoppages[1].jam) == 115
+  expect outcome(shift.line, shift.log.stoppages[0]) == :absorbed
+  expect shift.line.charged(shift.log.stoppages[1].jam) == 115
 }
 
 test "jams that a slow machine covers are only worth fixing along with it" {
@@ -234,7 +235,7 @@ fn expect_same_view(shift: Shift, twin: Shift) {
 }
 
 fn log_of(shift: Shift) -> List<Text> {
-  shift.stoppages.map(stoppage => {
+  shift.log.stoppages.map(stoppage => {
     (jam, line) = (stoppage.jam, shift.line)
     verdict = outcome(line, stoppage).name
     "{jam.station.name} {stoppage.began} {line.downtime(jam)} {line.charged(jam)} {verdict}"
@@ -279,8 +280,8 @@ test "the rows for jams are those that the log calls for, whatever was undone" (
     for _ in 0..wait { shift.tick() }
   }
 
-  var called_for = Set.of(shift.stoppages.map(stoppage => Fix.no_jams(stoppage.jam.station)))
-  if not shift.stoppages.is_empty() {
+  var called_for = Set.of(shift.log.stoppages.map(stoppage => Fix.no_jams(stoppage.jam.station)))
+  if not shift.log.stoppages.is_empty() {
     called_for.add(:sent_at_once)
     called_for.add(:mechanic_at_each)
   }

@@ -1,9 +1,10 @@
 // Replays of generated shifts, against the shifts themselves and against a slow model.
 import ./challenge
+import ./jam_log { Stoppage, outcome }
 import ./losses
 import ./plant { Speed }
 import ./scenario { Scenario }
-import ./shift { Order, Shift, Stoppage, outcome }
+import ./shift { Order, Shift }
 
 type Wait = Int where 0 <= it <= 200
 type Play = [(Order, Wait); 14]
@@ -116,7 +117,7 @@ test "a replay with any fixes agrees with the model" (
   for fixes in choices {
     expect_same_books(
       replay(shift.journal, frames.size, fixes),
-      model(frames, shift.stoppages, fixes),
+      model(frames, shift.log.stoppages, fixes),
     )
   }
 }
@@ -139,7 +140,7 @@ test "a replay of many undone jams agrees with the model" (waits: [Wait; 8]) {
   for fixes in choices {
     expect_same_books(
       replay(shift.journal, frames.size, fixes),
-      model(frames, shift.stoppages, fixes),
+      model(frames, shift.log.stoppages, fixes),
     )
   }
 }
@@ -159,7 +160,7 @@ test "sending the mechanic at once changes nothing in a shift that was played as
   var shift = Scenario.challenge.open()
   for _ in 0..challenge.length {
     shift.tick()
-    oldest = shift.stoppages.first_where(stoppage => outcome(shift.line, stoppage) == :ongoing)
+    oldest = shift.log.stoppages.first_where(stoppage => outcome(shift.line, stoppage) == :ongoing)
     if oldest?.jam.station is some(station) { shift.follow(:send_mechanic(station)) }
   }
 
@@ -180,7 +181,7 @@ fn play_with_slips(presses: [(Station, Bool, Wait)]) -> Shift {
     }
 
     for _ in 0..wait {
-      oldest = shift.stoppages
+      oldest = shift.log.stoppages
         .map(stoppage => stoppage.jam)
         .first_where(jam => shift.line.machine(jam.station).jam == jam.jam and not slips.has(jam))
       if oldest is some(jam) {
@@ -211,7 +212,7 @@ test "slips give a prompt mechanic nothing to gain or lose over one who ignored 
 test "no mechanic changes a shift whose jams were all undone" (presses: [(Station, Wait); 12]) {
   set_time_limit(120s)
   shift = play_with_slips(presses.map(((station, wait)) => (station, true, wait)))
-  expect shift.stoppages.is_empty()
+  expect shift.log.stoppages.is_empty()
   for fix in [Fix.sent_at_once, :mechanic_at_each] {
     expect_same_books(replay(shift.journal, shift.line.ticks(), [fix]), shift.line)
   }

@@ -16,12 +16,12 @@ test "the late gap only stops the filler once the rinser has been mended" {
   run(edit shift, 10)
 
   // It was down for 18.5 s, of which the conveyor absorbs 14.
-  expect shift.line.charged(shift.stoppages[0].jam) == 45
+  expect shift.line.charged(shift.log.stoppages[0].jam) == 45
 }
 
 test "when nothing's broken, only the labeler's speed is worth changing" (station: Station) {
   var shift = Scenario.slow_machine.open()
-  expect shift.stoppages.is_empty() and shift.blamed() == Cause { station: :labeler }
+  expect shift.log.stoppages.is_empty() and shift.blamed() == Cause { station: :labeler }
   shift.follow(:set_speed(station, Speed.fast))
   run(edit shift, 5)
   before = shift.line.idle

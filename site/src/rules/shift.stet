@@ -1,7 +1,7 @@
 // A shift on the line: the supervisor's orders, the mechanic, and the jams as they happen.
 import ./blame
-import ./forecast { ticks_of_grace }
 import ./history { History }
+import ./jam_log { JamLog }
 import ./journal { Entry }
 import ./lamp { Lamp, State }
 import ./line { Line }
@@ -17,21 +17,6 @@ pub type Order =
   | send_mechanic(Station)
   | allow_breakdowns(Bool)
 
-pub data Stoppage {
-  jam: Cause,
-  began: Int,
-  // The ticks of downtime that would go uncharged when it began, if it were the only jam.
-  slack: Int,
-  // Whether the filler did any work while this had its machine broken.
-  has_filler_run: Bool = false,
-  // Whether the filler stood idle before this was over, which stretches the slack.
-  has_filler_stood: Bool = false,
-}
-
-// How a stoppage has turned out. It's `closing_in` if it has been mended, but its gap is still on
-// the way to the filler. It's `hidden` if it cost nothing because the filler was idle anyway.
-pub type Outcome = ongoing | closing_in | absorbed | hidden | costly
-
 // A jam that the supervisor started. It hides any random one that falls due while it's there.
 data OwnJam { number: Int, hides_breakdown: Bool = false }
 
@@ -39,7 +24,7 @@ pub type Shift {
   pub readonly line: Line = Line(),
   pub readonly mechanic: Mechanic = Mechanic(:filler),
   pub readonly lamps: List<Lamp> = Station.all.map(station => Lamp(station)),
-  pub readonly stoppages: List<Stoppage> = [],
+  pub readonly log: JamLog = JamLog(),
   // Each change of speed, jam, repair and undo, in the order that they happened.
   pub readonly journal: List<Entry> = [],
   pub readonly has_breakdowns: Bool = false,
@@ -54,7 +39,7 @@ pub type Shift {
   // The journal has all that was done to the line.
   claim journal.tells_of(@journal, @line)
   // The log only has jams that have happened, so one that it calls absorbed is over for good.
-  claim every stoppage in @stoppages {
+  claim every stoppage in @log.stoppages {
     stoppage.jam.jam is some(number) and number <= @line.jam_count
   }
   // The mechanic's work never outlasts its jam, so each new one takes the full time.
@@ -154,9 +139,7 @@ fn Shift.jam(edit self, station: Station) {
   jam = @line.jam(station) else return
   @journal.push(Entry { tick: @line.ticks(), change: :jam(station) })
   proof journal.follows_a_change(@journal, old @line, @line)
-  grace = ticks_of_grace(@line, station) else forecast.horizon
-  slack = grace - @line.machine(station).ticks_to_finish()
-  @stoppages.push(Stoppage { jam, began: @line.ticks(), slack })
+  @log.add(@line, jam)
 }
 
 // Whether the machine has a jam that the supervisor started herself.
@@ -169,7 +152,7 @@ pub fn Shift.can_undo(self, station: Station) -> Bool {
 spec fn has_undone(before: Shift, after: Shift, station: Station) -> Bool {
   undone = Cause { station, jam: before.line.machine(station).jam }
   after.line.machine(station).jam is none
-    and after.stoppages == before.stoppages.filter(stoppage => stoppage.jam != undone)
+    and after.log.stoppages == before.log.stoppages.filter(stoppage => stoppage.jam != undone)
     and is_untouched(after.mechanic, station)
     and after.mechanic.post == before.mechanic.post
     and after.mechanic.position == before.mechanic.position
@@ -190,20 +173,8 @@ fn Shift.undo_jam(edit self, station: Station) {
   proof journal.follows_a_change(@journal, old @line, @line)
   @mechanic.drop_work(station)
   @lamps[Int(station)].forget(jam, @line.machine(station))
-  @stoppages.retain(stoppage => stoppage.jam != jam)
+  @log.remove(jam)
   if @own_jams[Int(station)] is some(own) and own.hides_breakdown { @wear[Int(station)].put_off() }
-}
-
-pub fn Shift.was_undone(self, cause: Cause) -> Bool {
-  cause.is_jam() and not @stoppages.any(stoppage => stoppage.jam == cause)
-}
-
-// The ticks that have been charged to jams which aren't in the log.
-pub fn Shift.charged_to_undone(self) -> Int {
-  logged = Set.of(@stoppages.map(stoppage => stoppage.jam))
-  @line.charges.keys()
-    .filter(cause => cause.is_jam() and not logged.has(cause))
-    .sum(cause => @line.charged(cause))
 }
 
 // The supervisor takes the shift over as it stands, so the jams that are in it aren't her own.
@@ -259,27 +230,8 @@ fn Shift.watch_line(edit self) {
     @past_states[at].record(last_tick, @lamps[at].state)
   }
 
-  if @line.culprit() is some(cause) {
-    @past_culprits.record(last_tick, cause.station)
-    @note_filler_standing()
-  } else {
-    @note_filler_running()
-  }
-}
-
-fn Shift.note_filler_running(edit self) {
-  for at in 0..@line.machines.size {
-    jam = @line.machines[at].broken_by() else continue
-    entry =
-      @stoppages.find_last_where(stoppage => stoppage.jam == jam) else panic("every jam is logged")
-    @stoppages[entry].has_filler_run = true
-  }
-}
-
-fn Shift.note_filler_standing(edit self) {
-  for edit stoppage in @stoppages {
-    if @line.may_yet_charge(stoppage.jam) { stoppage.has_filler_stood = true }
-  }
+  if @line.culprit() is some(cause) { @past_culprits.record(last_tick, cause.station) }
+  @log.watch(@line)
 }
 
 spec fn only_adds_jams(before: Line, after: Line) -> Bool {
@@ -319,17 +271,4 @@ spec fn mends_on_time(before: Shift, after: Shift) -> Bool {
 // What's charged for the idle filler, or what it keeps waiting for between its bottles.
 pub fn Shift.blamed(self) -> Cause? {
   if @line.culprit() is some(cause) { cause } else { @lamps[Int(Station.filler)].cause }
-}
-
-pub fn outcome(line: Line, stoppage: Stoppage) -> Outcome {
-  // A jam is only cleared if it has cost nothing, and never can.
-  claim (result is :absorbed | :hidden)
-    == (line.charged(stoppage.jam) == 0 and not line.may_yet_charge(stoppage.jam))
-
-  jam = stoppage.jam
-  if line.machine(jam.station).jam == jam.jam { return :ongoing }
-  if line.charged(jam) != 0 { return :costly }
-  if line.may_yet_charge(jam) { return :closing_in }
-  was_sheltered = stoppage.has_filler_stood and line.downtime(jam) > stoppage.slack
-  if stoppage.has_filler_run and not was_sheltered { :absorbed } else { :hidden }
 }

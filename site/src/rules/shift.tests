@@ -1,4 +1,5 @@
 import ./helpers { cost_of_waiting, run_ticks, shift_after, with_only }
+import ./jam_log { Outcome, outcome }
 
 fn is_jammed(shift: Shift, station: Station) -> Bool { shift.line.machine(station).jam is not none }
 
@@ -47,71 +48,17 @@ test "the mechanic can turn round between machines" {
   expect shift.mechanic.has_arrived()
 }
 
-test "jamming a machine twice makes one stoppage" {
-  var shift = shift_after(60)
-  shift.follow(:jam(:capper))
-  shift.follow(:jam(:capper))
-  expect shift.stoppages
-    == [Stoppage { jam: Cause { station: :capper, jam: 1 }, began: 600, slack: 140 }]
-}
-
-test "a rinser's jam isn't judged until its gap has crossed the conveyor" {
-  (delay, verdict) = each((0, Outcome.absorbed), (60, :costly))
-  var shift = shift_after(60)
-  shift.follow(:jam(:rinser))
-  run_ticks(edit shift, delay)
-  shift.follow(:send_mechanic(:rinser))
-  expect outcome(shift.line, shift.stoppages[0]) == :ongoing
-  run_ticks(edit shift, 110)
-  expect outcome(shift.line, shift.stoppages[0]) == :closing_in
-  run_ticks(edit shift, 60)
-  expect outcome(shift.line, shift.stoppages[0]) == verdict
-}
-
-test "a jam that cost nothing is only called absorbed if the filler ran meanwhile" {
-  (is_filler_jammed, verdict) = each((false, Outcome.absorbed), (true, Outcome.hidden))
-  station = each(Station.rinser, :capper, :labeler, :packer)
-  var shift = shift_after(60)
-  shift.follow(:jam(station))
-  shift.follow(:send_mechanic(station))
-  if is_filler_jammed { shift.follow(:jam(:filler)) }
-  run_ticks(edit shift, 300)
-  expect outcome(shift.line, shift.stoppages[0]) == verdict
-}
-
-test "a gap that's too long isn't absorbed just because the filler is jammed as it arrives" {
-  var shift = shift_after(60)
-  shift.follow(:jam(:rinser))
-  run_ticks(edit shift, 60)
-  shift.follow(:send_mechanic(:rinser))
-  run_ticks(edit shift, 110)
-  expect outcome(shift.line, shift.stoppages[0]) == :closing_in
-  shift.follow(:jam(:filler))
-  run_ticks(edit shift, 60)
-  expect outcome(shift.line, shift.stoppages[0]) == :hidden
-}
-
-test "turning the filler down lets the conveyors absorb a longer jam" {
-  var shift = shift_after(60)
-  shift.follow(:jam(:capper))
-  shift.follow(:set_speed(:filler, :crawl))
-  run_ticks(edit shift, 100)
-  shift.follow(:send_mechanic(:capper))
-  run_ticks(edit shift, 110)
-  stoppage = shift.stoppages[0]
-  expect shift.line.downtime(stoppage.jam) == 205 and outcome(shift.line, stoppage) == :absorbed
-}
-
+// These two judge the log. They mend jams without the mechanic, which only this file may do.
 test "beside a slow machine, a jam that uses all of its slack is still absorbed" {
   (ticks_over, verdict) = each((0, Outcome.absorbed), (1, Outcome.costly))
   var shift = shift_after(60)
   shift.follow(:set_speed(:capper, :slow))
   run_ticks(edit shift, 600 + each(0..15))
   shift.follow(:jam(:labeler))
-  stoppage = shift.stoppages[0]
+  stoppage = shift.log.stoppages[0]
   while shift.line.downtime(stoppage.jam) < stoppage.slack + ticks_over { shift.tick() }
   shift.line.mend(:labeler)
-  expect outcome(shift.line, shift.stoppages[0]) == verdict
+  expect outcome(shift.line, shift.log.stoppages[0]) == verdict
 }
 
 type Tick = Int where 0 <= it < 600
@@ -144,7 +91,7 @@ test "a free jam is called absorbed just when the filler ran, and it would have 
     }
   }
 
-  for at, stoppage in shift.stoppages {
+  for at, stoppage in shift.log.stoppages {
     is_absorbed = costs_alone[at] == 0 and ran_during.has(stoppage.jam)
     if_free = if is_absorbed { Outcome.absorbed } else { Outcome.hidden }
     expect outcome(shift.line, stoppage)
@@ -161,13 +108,13 @@ fn capper_jams_in_an_hour(speed: Speed) -> Int {
     for station in Station.all { shift.line.mend(station) }
   }
 
-  shift.stoppages.count(stoppage => stoppage.jam.station == :capper)
+  shift.log.stoppages.count(stoppage => stoppage.jam.station == :capper)
 }
 
 test "machines only jam by themselves when that's allowed, and more often when they race" {
   var shift = Shift(1)
   run_ticks(edit shift, 6000)
-  expect shift.stoppages.is_empty()
+  expect shift.log.stoppages.is_empty()
 
   // At 75 a minute there's a jam in 125 bottles on average, and at 120 there's one in 60.
   expect 24 <= capper_jams_in_an_hour(:brisk) <= 34
@@ -197,7 +144,7 @@ test "the journal's jams are those in the log, including the random ones" {
   var shift = Shift(1)
   shift.follow(:allow_breakdowns(true))
   run_ticks(edit shift, 3000)
-  logged = shift.stoppages.map(stoppage => Entry {
+  logged = shift.log.stoppages.map(stoppage => Entry {
     tick: stoppage.began,
     change: :jam(stoppage.jam.station),
   })
@@ -215,7 +162,7 @@ test "an undone jam leaves its machine and the log, and no other jam does" {
   shift.follow(:undo_jam(:capper))
   shift.follow(:undo_jam(:capper))
   expect Station.all.filter(station => is_jammed(shift, station)) == [:packer]
-  expect shift.stoppages.map(stoppage => (stoppage.jam.station, stoppage.began))
+  expect shift.log.stoppages.map(stoppage => (stoppage.jam.station, stoppage.began))
     == [(:capper, 600), (:packer, 800)]
 }
 
@@ -240,7 +187,7 @@ test "the idle time that an undone jam was charged stays charged to it" {
   shift.follow(:undo_jam(:filler))
   run_ticks(edit shift, 100)
   expect shift.line.idle == 100 and shift.line.charged(Cause { station: :filler, jam: 1 }) == 100
-  expect shift.stoppages.is_empty()
+  expect shift.log.stoppages.is_empty()
 }
 
 test "a random jam can't be undone, even after a press of Jam, or where her own jam was before" {
@@ -255,10 +202,10 @@ test "a random jam can't be undone, even after a press of Jam, or where her own 
     shift.tick()
   }
 
-  logged = copy shift.stoppages
+  logged = copy shift.log.stoppages
   shift.follow(:jam(:labeler))
   shift.follow(:undo_jam(:labeler))
-  expect is_jammed(shift, :labeler) and shift.stoppages == logged
+  expect is_jammed(shift, :labeler) and shift.log.stoppages == logged
 }
 
 // The five-minute shift's luck. Its labeler gives out in the 43rd second, with a bottle in hand.
@@ -273,7 +220,7 @@ fn labeler_about_to_give_out() -> Shift {
 }
 
 fn labeler_jams(shift: Shift) -> List<Int> {
-  shift.stoppages
+  shift.log.stoppages
     .filter(stoppage => stoppage.jam.station == :labeler)
     .map(stoppage => stoppage.began)
 }
