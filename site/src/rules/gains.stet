@@ -1,12 +1,12 @@
 // What each fix would have gained, found by replaying the shift with it.
-import ./journal { Entry, jams_not_undone }
+import ./journal { Entry, Journal, jams_not_undone }
 import ./losses
 import ./plant { Station }
 import ./replay { Fix, replay }
 import ./shift { Shift }
 
 // A shift up to one moment: what's needed to replay it, and the figures that a replay has to beat.
-pub data Recording { journal: List<Entry>, ticks: Int, tenths_lost: Int, packed: Int }
+pub data Recording { journal: Journal, ticks: Int, tenths_lost: Int, packed: Int }
 
 // How many fewer tenths of a bottle were lost, and how many more bottles were packed. Either is
 // negative if the replay did worse.
@@ -35,7 +35,7 @@ pub fn Recording.gain(self, fixes: [Fix]) -> Gain {
   // No fix is ever said to save more than was lost.
   claim result.tenths <= @tenths_lost
 
-  line = replay(@journal, @ticks, fixes)
+  line = replay(@journal.entries, @ticks, fixes)
   Gain { tenths: @tenths_lost - losses.total(line), packed: line.packed - @packed }
 }
 
@@ -46,26 +46,26 @@ const all_fixes: List<Fix> = Station.all.flat_map(station => [
 ]) + [:sent_at_once, :mechanic_at_each]
 
 fn Recording.calls_for(self, fix: Fix) -> Bool {
-  claim result == applies(@journal, fix)
+  claim result == applies(@journal.entries, fix)
 
   match fix {
     :no_jams(station) => @has_logged_jam(station)
     :usual_speed(station) =>
-      @journal.any(entry => entry.change is :set_speed(changed, _) and changed == station)
+      @journal.entries.any(entry => entry.change is :set_speed(changed, _) and changed == station)
     :sent_at_once | :mechanic_at_each => Station.all.any(station => @has_logged_jam(station))
   }
 }
 
 // Each undo takes one of the machine's jams out of the log.
 fn Recording.has_logged_jam(self, station: Station) -> Bool {
-  @journal.count(entry => entry.change == :jam(station))
-    > @journal.count(entry => entry.change == :undo_jam(station))
+  @journal.entries.count(entry => entry.change == :jam(station))
+    > @journal.entries.count(entry => entry.change == :undo_jam(station))
 }
 
 // A row for each fix that applies, with the largest gain first.
 pub fn Recording.ranked(self) -> List<Row> {
   claim every fix: Fix {
-    result.count(row => row.fix == fix) == if applies(@journal, fix) { 1 } else { 0 }
+    result.count(row => row.fix == fix) == if applies(@journal.entries, fix) { 1 } else { 0 }
   }
 
   claim every row in result { row.gain == @gain([row.fix]) }
@@ -80,7 +80,7 @@ pub fn Recording.ranked(self) -> List<Row> {
   for at, fix in all_fixes {
     invariant every other: Fix {
       rows.count(row => row.fix == other)
-        == if place_in_tie(other) < at and applies(@journal, other) { 1 } else { 0 }
+        == if place_in_tie(other) < at and applies(@journal.entries, other) { 1 } else { 0 }
     }
 
     invariant every later in 0..rows.size {
@@ -96,14 +96,14 @@ pub fn Recording.ranked(self) -> List<Row> {
   rows
 }
 
-spec fn applies(journal: [Entry], fix: Fix) -> Bool {
+spec fn applies(entries: [Entry], fix: Fix) -> Bool {
   match fix {
-    :no_jams(station) => jams_not_undone(journal, station) > 0
-    :usual_speed(station) => any entry in journal {
+    :no_jams(station) => jams_not_undone(entries, station) > 0
+    :usual_speed(station) => any entry in entries {
       entry.change is :set_speed(changed, _) and changed == station
     }
     :sent_at_once | :mechanic_at_each => any station: Station {
-      jams_not_undone(journal, station) > 0
+      jams_not_undone(entries, station) > 0
     }
   }
 }

@@ -119,7 +119,8 @@ test "a jam is dropped if its machine is still jammed in the replay" {
     (:sent_at_once, 55, 6),
     (:no_jams(:packer), 0, 0),
   ]
-  expect (shift.line.jam_count, replay(shift.journal, 1800, [:sent_at_once]).jam_count) == (3, 2)
+  expect (shift.line.jam_count, replay(shift.journal.entries, 1800, [:sent_at_once]).jam_count)
+    == (3, 2)
 }
 
 test "a replay has the random jams that really happened, and no others" {
@@ -179,7 +180,7 @@ test "a machine keeps its row for a jam that stays, whether another is undone be
   shift.follow(:jam(:capper))
   shift.follow(:undo_jam(:capper))
   expect rows(shift).map(row => row.0) == [:no_jams(:capper), :sent_at_once, :mechanic_at_each]
-  expect replay(shift.journal, 1800, [:no_jams(:capper)]).downtimes.is_empty()
+  expect replay(shift.journal.entries, 1800, [:no_jams(:capper)]).downtimes.is_empty()
 }
 
 test "the mechanic fixes don't leave a real jam for one that was undone" {

@@ -7,6 +7,25 @@ pub type Change = set_speed(Station, Speed) | jam(Station) | mend(Station) | und
 // The change was made when the line had run for this many ticks.
 pub data Entry { tick: Int, change: Change }
 
+// The entries are in the order that they happened.
+pub type Journal { pub readonly entries: List<Entry> }
+
+pub fn Journal.new() -> Journal { Journal { entries: [] } }
+
+// Records a change that has just been made to the line.
+pub fn Journal.record(edit self, line: Line, change: Change) {
+  // If the journal told of the line before the change, it still does.
+  claim every before: Line {
+    if tells_of(old @entries, before) and identical(changed(before, change), some(line)) {
+      tells_of(@entries, line)
+    }
+  } by {
+    follows_a_change(@entries, before, line)
+  }
+
+  @entries.push(Entry { tick: line.ticks(), change })
+}
+
 // A jam is dropped if its machine already has one.
 pub fn Change.make(self, edit line: Line) {
   match self {

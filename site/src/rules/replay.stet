@@ -42,7 +42,7 @@ fn still_happens(change: Change, fixes: [Fix], slips: Slips) -> Bool {
 pub fn replay(entries: [Entry], ticks: Int, fixes: [Fix]) -> Line {
   // A replay with no fix is the shift itself, down to each bottle and each charge.
   claim every shift: Shift {
-    if fixes.is_empty() and entries == shift.journal and ticks == age(shift.line) {
+    if fixes.is_empty() and entries == shift.journal.entries and ticks == age(shift.line) {
       identical(result, shift.line)
     }
   } by {

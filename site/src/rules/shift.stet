@@ -2,7 +2,7 @@
 import ./blame
 import ./history { History }
 import ./jam_log { JamLog }
-import ./journal { Entry }
+import ./journal { Journal, tells_of }
 import ./lamp { Lamp, State }
 import ./line { Line }
 import ./mechanic { Mechanic, paces_between_machines }
@@ -25,8 +25,8 @@ pub type Shift {
   pub readonly mechanic: Mechanic = Mechanic(:filler),
   pub readonly lamps: List<Lamp> = Station.all.map(station => Lamp(station)),
   pub readonly log: JamLog = JamLog(),
-  // Each change of speed, jam, repair and undo, in the order that they happened.
-  pub readonly journal: List<Entry> = [],
+  // Each change of speed, jam, repair and undo.
+  pub readonly journal: Journal = Journal(),
   pub readonly has_breakdowns: Bool = false,
   pub readonly past_states: List<History<State>> =
     List.filled(Station.all.size, history.empty<State>()),
@@ -37,7 +37,7 @@ pub type Shift {
 }
   claim is_in_step(@line)
   // The journal has all that was done to the line.
-  claim journal.tells_of(@journal, @line)
+  claim tells_of(@journal.entries, @line)
   // The log only has jams that have happened, so one that it calls absorbed is over for good.
   claim every stoppage in @log.stoppages {
     stoppage.jam.jam is some(number) and number <= @line.jam_count
@@ -121,8 +121,7 @@ pub fn Shift.follow(edit self, order: Order) {
       old_speed = @line.machine(station).speed
       @line.set_speed(station, speed)
       if @line.machine(station).speed != old_speed {
-        @journal.push(Entry { tick: @line.ticks(), change: :set_speed(station, speed) })
-        proof journal.follows_a_change(@journal, old @line, @line)
+        @journal.record(@line, :set_speed(station, speed))
       }
     }
     :jam(station) => if @line.machine(station).jam is none {
@@ -137,8 +136,7 @@ pub fn Shift.follow(edit self, order: Order) {
 
 fn Shift.jam(edit self, station: Station) {
   jam = @line.jam(station) else return
-  @journal.push(Entry { tick: @line.ticks(), change: :jam(station) })
-  proof journal.follows_a_change(@journal, old @line, @line)
+  @journal.record(@line, :jam(station))
   @log.add(@line, jam)
 }
 
@@ -169,8 +167,7 @@ fn Shift.undo_jam(edit self, station: Station) {
 
   jam = Cause { station, jam: @line.machine(station).jam }
   @line.mend(station)
-  @journal.push(Entry { tick: @line.ticks(), change: :undo_jam(station) })
-  proof journal.follows_a_change(@journal, old @line, @line)
+  @journal.record(@line, :undo_jam(station))
   @mechanic.drop_work(station)
   @lamps[Int(station)].forget(jam, @line.machine(station))
   @log.remove(jam)
@@ -196,7 +193,7 @@ pub fn Shift.tick(edit self) {
   }
 
   @line.tick()
-  proof journal.needs_no_entry_for_a_tick(@journal, old @line, @line)
+  proof journal.needs_no_entry_for_a_tick(@journal.entries, old @line, @line)
   spec run = @line
   @watch_line()
   work_and_note_repair(edit @mechanic, edit @line, edit @journal)
@@ -209,18 +206,15 @@ pub fn Shift.tick(edit self) {
   proof motion.charge_outlasts_the_jams(old @line, run, @line)
 }
 
-fn work_and_note_repair(edit mechanic: Mechanic, edit line: Line, edit entries: List<Entry>) {
-  proved require journal.tells_of(entries, line)
-  claim journal.tells_of(entries, line)
+fn work_and_note_repair(edit mechanic: Mechanic, edit line: Line, edit journal: Journal) {
+  proved require tells_of(journal.entries, line)
+  claim tells_of(journal.entries, line)
   claim if only_has_work_on_jams(old mechanic, old line) { only_has_work_on_jams(mechanic, line) }
 
   post = mechanic.post
   was_jammed = line.machine(post).jam is not none
   mechanic.tick(edit line)
-  if was_jammed and line.machine(post).jam is none {
-    entries.push(Entry { tick: line.ticks(), change: :mend(post) })
-    proof journal.follows_a_change(entries, old line, line)
-  }
+  if was_jammed and line.machine(post).jam is none { journal.record(line, :mend(post)) }
 }
 
 fn Shift.watch_line(edit self) {

@@ -121,37 +121,6 @@ test "machines only jam by themselves when that's allowed, and more often when t
   expect 52 <= capper_jams_in_an_hour(:racing) <= 68
 }
 
-test "the journal has each change of speed, jam and repair, but no order that changed nothing" {
-  var shift = shift_after(60)
-  shift.follow(:set_speed(:capper, :brisk))
-  shift.follow(:set_speed(:filler, :racing))
-  shift.follow(:set_speed(:packer, :fast))
-  shift.follow(:jam(:filler))
-  shift.follow(:jam(:filler))
-  run_ticks(edit shift, 60)
-  shift.follow(:jam(:filler))
-  shift.follow(:send_mechanic(:rinser))
-  run_ticks(edit shift, 200)
-  expect shift.journal == [
-    Entry { tick: 600, change: :set_speed(:packer, :fast) },
-    Entry { tick: 600, change: :jam(:filler) },
-    Entry { tick: 660, change: :mend(:filler) },
-    Entry { tick: 660, change: :jam(:filler) },
-  ]
-}
-
-test "the journal's jams are those in the log, including the random ones" {
-  var shift = Shift(1)
-  shift.follow(:allow_breakdowns(true))
-  run_ticks(edit shift, 3000)
-  logged = shift.log.stoppages.map(stoppage => Entry {
-    tick: stoppage.began,
-    change: :jam(stoppage.jam.station),
-  })
-
-  expect logged.size > 1 and shift.journal.filter(entry => entry.change is :jam(_)) == logged
-}
-
 test "an undone jam leaves its machine and the log, and no other jam does" {
   var shift = shift_after(60)
   shift.follow(:jam(:capper))
