@@ -2,7 +2,7 @@
 import fields
 import extra/data_table
 import ../figures { clock_time, decimal, seconds }
-import ../rules/jam_log { Outcome, outcome }
+import ../rules/jam_log { Outcome, charged_to_undone, outcome }
 import ../rules/plant { Station }
 import ../rules/shift { Shift }
 import ../session { rows_on_a_page }
@@ -26,7 +26,7 @@ pub view StoppageLog(shift: Shift) {
     data_table.column("cost", "Lost", numeric: true),
   ]
   live rows = entries(shift)
-  live undone = shift.log.charged_to_undone(shift.line)
+  live undone = charged_to_undone(shift.line, shift.journal)
   live table = data_table.table(
     @rows,
     entry => "{entry.number}",

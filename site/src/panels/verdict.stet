@@ -20,7 +20,7 @@ pub view Verdict(shift: Shift) {
 fn verdict(shift: Shift) -> (Text, Text) {
   line = shift.line
   if line.stopped_by() is some(jam)
-      and shift.log.was_undone(jam)
+      and shift.journal.was_undone(jam)
       and line.machine(jam.station).jam is none {
     return after_undo(line, jam)
   }

@@ -206,7 +206,8 @@ fn expect_true_words(shift: Shift) {
 
   cause = line.stopped_by() else return
   expect words.contains(cause.station.name)
-  if shift.log.was_undone(cause) and line.machine(cause.station).jam is none {
+  has_left_log = cause.is_jam() and not shift.log.stoppages.any(stoppage => stoppage.jam == cause)
+  if has_left_log and line.machine(cause.station).jam is none {
     expect not words.contains("is jammed") and not words.contains("mended")
   }
 }

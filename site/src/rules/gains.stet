@@ -35,7 +35,7 @@ pub fn Recording.gain(self, fixes: [Fix]) -> Gain {
   // No fix is ever said to save more than was lost.
   claim result.tenths <= @tenths_lost
 
-  line = replay(@journal.entries, @ticks, fixes)
+  line = replay(@journal, @ticks, fixes)
   Gain { tenths: @tenths_lost - losses.total(line), packed: line.packed - @packed }
 }
 
@@ -49,17 +49,17 @@ fn Recording.calls_for(self, fix: Fix) -> Bool {
   claim result == applies(@journal.entries, fix)
 
   match fix {
-    :no_jams(station) => @has_logged_jam(station)
+    :no_jams(station) => @has_jam_not_undone(station)
     :usual_speed(station) =>
       @journal.entries.any(entry => entry.change is :set_speed(changed, _) and changed == station)
-    :sent_at_once | :mechanic_at_each => Station.all.any(station => @has_logged_jam(station))
+    :sent_at_once | :mechanic_at_each => Station.all.any(station => @has_jam_not_undone(station))
   }
 }
 
-// Each undo takes one of the machine's jams out of the log.
-fn Recording.has_logged_jam(self, station: Station) -> Bool {
-  @journal.entries.count(entry => entry.change == :jam(station))
-    > @journal.entries.count(entry => entry.change == :undo_jam(station))
+fn Recording.has_jam_not_undone(self, station: Station) -> Bool {
+  @journal.entries.any(entry => {
+    entry.change is :jam(jam) and jam.station == station and not @journal.was_undone(jam)
+  })
 }
 
 // A row for each fix that applies, with the largest gain first.

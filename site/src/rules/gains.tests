@@ -119,8 +119,7 @@ test "a jam is dropped if its machine is still jammed in the replay" {
     (:sent_at_once, 55, 6),
     (:no_jams(:packer), 0, 0),
   ]
-  expect (shift.line.jam_count, replay(shift.journal.entries, 1800, [:sent_at_once]).jam_count)
-    == (3, 2)
+  expect (shift.line.jam_count, replay(shift.journal, 1800, [:sent_at_once]).jam_count) == (3, 2)
 }
 
 test "a replay has the random jams that really happened, and no others" {
@@ -180,7 +179,7 @@ test "a machine keeps its row for a jam that stays, whether another is undone be
   shift.follow(:jam(:capper))
   shift.follow(:undo_jam(:capper))
   expect rows(shift).map(row => row.0) == [:no_jams(:capper), :sent_at_once, :mechanic_at_each]
-  expect replay(shift.journal.entries, 1800, [:no_jams(:capper)]).downtimes.is_empty()
+  expect replay(shift.journal, 1800, [:no_jams(:capper)]).downtimes.is_empty()
 }
 
 test "the mechanic fixes don't leave a real jam for one that was undone" {
@@ -223,7 +222,7 @@ test "having no jams takes away an undone one too, but no mechanic does" {
 
 type Wait = Int where 0 <= it <= 150
 
-// All that the page shows of a shift. Jams have other numbers after a slip, but none is shown.
+// All that the page shows of a shift. Jams have other numbers after an undo, but none is shown.
 fn expect_same_view(shift: Shift, twin: Shift) {
   (line, other) = (shift.line, twin.line)
   expect (line.fed, line.packed, losses.ranked(line))
@@ -249,17 +248,17 @@ test "jams that are undone before any time passes change nothing, in the shift o
   set_time_limit(120s)
   var shift = Scenario.challenge.open(), twin = Scenario.challenge.open()
   for (order, wait) in play {
-    // The order is given between the slip and its undo, unless it's about that machine's jam.
-    slips = Station.all.filter(station => {
+    // The order is given between each jam and its undo, unless it's about that machine's jam.
+    undone_at_once = Station.all.filter(station => {
       shift.line.machine(station).jam is none
         and order != :jam(station)
         and order != :undo_jam(station)
     })
 
-    for station in slips { shift.follow(:jam(station)) }
+    for station in undone_at_once { shift.follow(:jam(station)) }
     shift.follow(order)
     twin.follow(order)
-    for station in slips { shift.follow(:undo_jam(station)) }
+    for station in undone_at_once { shift.follow(:undo_jam(station)) }
     expect_same_view(shift, twin)
     for _ in 0..wait {
       shift.tick()

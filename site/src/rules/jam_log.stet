@@ -1,5 +1,6 @@
 // The log of a shift's jams, and how each has turned out.
 import ./forecast { ticks_of_grace }
+import ./journal { Journal }
 import ./line { Line }
 import ./plant { Cause }
 
@@ -48,16 +49,9 @@ fn JamLog.note_filler_standing(edit self, line: Line) {
   }
 }
 
-pub fn JamLog.was_undone(self, cause: Cause) -> Bool {
-  cause.is_jam() and not @stoppages.any(stoppage => stoppage.jam == cause)
-}
-
-// The ticks that have been charged to jams which aren't in the log.
-pub fn JamLog.charged_to_undone(self, line: Line) -> Int {
-  logged = Set.of(@stoppages.map(stoppage => stoppage.jam))
-  line.charges.keys()
-    .filter(cause => cause.is_jam() and not logged.has(cause))
-    .sum(cause => line.charged(cause))
+// The ticks that have been charged to the jams that have left the log.
+pub fn charged_to_undone(line: Line, journal: Journal) -> Int {
+  journal.undone_jams.keys().sum(jam => line.charged(jam))
 }
 
 // How a stoppage has turned out. It's `closing_in` if it has been mended, but its gap is still on

@@ -1,16 +1,21 @@
 // All that was done to the line in a shift, which is enough to play that shift again.
 import ./line { Line }
-import ./plant { Speed, Station }
+import ./plant { Cause, Speed, Station }
 
-pub type Change = set_speed(Station, Speed) | jam(Station) | mend(Station) | undo_jam(Station)
+// An undo names the very jam that it took out.
+pub type Change = set_speed(Station, Speed) | jam(Cause) | mend(Station) | undo_jam(Cause)
 
 // The change was made when the line had run for this many ticks.
 pub data Entry { tick: Int, change: Change }
 
 // The entries are in the order that they happened.
-pub type Journal { pub readonly entries: List<Entry> }
+pub type Journal { pub readonly entries: List<Entry>, pub readonly undone_jams: Set<Cause> }
+  // The log, the banner and the replays all go by this one set, which is just what the entries say.
+  claim every jam: Cause { @undone_jams.has(jam) == has_undo(@entries, jam) }
 
-pub fn Journal.new() -> Journal { Journal { entries: [] } }
+pub fn Journal.new() -> Journal { Journal { entries: [], undone_jams: Set() } }
+
+pub fn Journal.was_undone(self, jam: Cause) -> Bool { @undone_jams.has(jam) }
 
 // Records a change that has just been made to the line.
 pub fn Journal.record(edit self, line: Line, change: Change) {
@@ -24,14 +29,16 @@ pub fn Journal.record(edit self, line: Line, change: Change) {
   }
 
   @entries.push(Entry { tick: line.ticks(), change })
+  if change is :undo_jam(jam) { @undone_jams.add(jam) }
 }
 
 // A jam is dropped if its machine already has one.
 pub fn Change.make(self, edit line: Line) {
   match self {
     :set_speed(station, speed) => line.set_speed(station, speed)
-    :jam(station) => _ = line.jam(station)
-    :mend(station) | :undo_jam(station) => line.mend(station)
+    :jam(jam) => _ = line.jam(jam.station)
+    :mend(station) => line.mend(station)
+    :undo_jam(jam) => line.mend(jam.station)
   }
 }
 
@@ -42,9 +49,14 @@ pub spec fn tells_of(entries: [Entry], line: Line) -> Bool {
   runs_to(entries, age(line)) and identical(retold(entries, age(line)), some(line))
 }
 
+spec fn has_undo(entries: [Entry], jam: Cause) -> Bool {
+  any entry in entries { entry.change == :undo_jam(jam) }
+}
+
 pub spec fn jams_not_undone(entries: [Entry], station: Station) -> Int {
-  entries.count(entry => entry.change == :jam(station))
-    - entries.count(entry => entry.change == :undo_jam(station))
+  entries.count(entry => {
+    entry.change is :jam(jam) and jam.station == station and not has_undo(entries, jam)
+  })
 }
 
 // The line's ticks, as a sum that can't overflow.

@@ -41,7 +41,7 @@ fn expect_same_books(line: Line, other: Line) {
 test "a replay with no fix is the shift itself" (has_breakdowns: Bool, play: Play) {
   set_time_limit(120s)
   (shift, _) = film(has_breakdowns, play)
-  expect_same_books(replay(shift.journal.entries, shift.line.ticks(), []), shift.line)
+  expect_same_books(replay(shift.journal, shift.line.ticks(), []), shift.line)
 }
 
 // A jam that came and went between two ticks is only among the undone.
@@ -116,7 +116,7 @@ test "a replay with any fixes agrees with the model" (
   ]
   for fixes in choices {
     expect_same_books(
-      replay(shift.journal.entries, frames.size, fixes),
+      replay(shift.journal, frames.size, fixes),
       model(frames, shift.log.stoppages, fixes),
     )
   }
@@ -139,7 +139,7 @@ test "a replay of many undone jams agrees with the model" (waits: [Wait; 8]) {
   choices: List<List<Fix>> = [[], [:sent_at_once], [:mechanic_at_each], [:no_jams(:packer)]]
   for fixes in choices {
     expect_same_books(
-      replay(shift.journal.entries, frames.size, fixes),
+      replay(shift.journal, frames.size, fixes),
       model(frames, shift.log.stoppages, fixes),
     )
   }
@@ -152,7 +152,7 @@ test "undoing a jam that the replay dropped leaves the older one that's still th
   (shift, _) = film(false, play)
 
   // She's back from the packer after 7.5 + 15 + 7.5 s, and then needs 6 s at the filler.
-  line = replay(shift.journal.entries, 500, [:sent_at_once])
+  line = replay(shift.journal, 500, [:sent_at_once])
   expect line.jam_count == 2 and line.downtime(Cause { station: :filler, jam: 2 }) == 360
 }
 
@@ -165,25 +165,26 @@ test "sending the mechanic at once changes nothing in a shift that was played as
   }
 
   expect losses.total(shift.line) == challenge.par
-  expect_same_books(replay(shift.journal.entries, challenge.length, [:sent_at_once]), shift.line)
+  expect_same_books(replay(shift.journal, challenge.length, [:sent_at_once]), shift.line)
 }
 
-// She takes the jams in the order they come, but ignores the slips. Each of those is undone at the
-// next press on its machine, at the end, or just before she would have mended it by standing there.
-fn play_with_slips(presses: [(Station, Bool, Wait)]) -> Shift {
-  var shift = Shift(4), slips = List<Cause>()
-  for (station, is_slip, wait) in presses {
-    if slips.has(Cause { station, jam: shift.line.machine(station).jam }) {
+// She takes the jams in the order they come, but ignores those that are to be undone. Each is
+// undone at the next press on its machine, at the end, or just before she'd mend it by standing
+// there.
+fn play_with_undos(presses: [(Station, Bool, Wait)]) -> Shift {
+  var shift = Shift(4), to_undo = List<Cause>()
+  for (station, will_be_undone, wait) in presses {
+    if to_undo.has(Cause { station, jam: shift.line.machine(station).jam }) {
       shift.follow(:undo_jam(station))
     } else if shift.line.machine(station).jam is none {
       shift.follow(:jam(station))
-      if is_slip { slips.push(Cause { station, jam: shift.line.jam_count }) }
+      if will_be_undone { to_undo.push(Cause { station, jam: shift.line.jam_count }) }
     }
 
     for _ in 0..wait {
       oldest = shift.log.stoppages
         .map(stoppage => stoppage.jam)
-        .first_where(jam => shift.line.machine(jam.station).jam == jam.jam and not slips.has(jam))
+        .first_where(jam => shift.line.machine(jam.station).jam == jam.jam and not to_undo.has(jam))
       if oldest is some(jam) {
         shift.follow(:send_mechanic(jam.station))
       } else if shift.mechanic.work_left(shift.mechanic.post) == 1 {
@@ -194,26 +195,26 @@ fn play_with_slips(presses: [(Station, Bool, Wait)]) -> Shift {
     }
   }
 
-  for slip in slips {
-    if shift.line.machine(slip.station).jam == slip.jam { shift.follow(:undo_jam(slip.station)) }
+  for jam in to_undo {
+    if shift.line.machine(jam.station).jam == jam.jam { shift.follow(:undo_jam(jam.station)) }
   }
 
   shift
 }
 
-test "slips give a prompt mechanic nothing to gain or lose over one who ignored them" (
+test "undone jams give a prompt mechanic nothing to gain or lose over one who ignored them" (
   presses: [(Station, Bool, Wait); 12],
 ) {
   set_time_limit(120s)
-  shift = play_with_slips(presses)
-  expect_same_books(replay(shift.journal.entries, shift.line.ticks(), [:sent_at_once]), shift.line)
+  shift = play_with_undos(presses)
+  expect_same_books(replay(shift.journal, shift.line.ticks(), [:sent_at_once]), shift.line)
 }
 
 test "no mechanic changes a shift whose jams were all undone" (presses: [(Station, Wait); 12]) {
   set_time_limit(120s)
-  shift = play_with_slips(presses.map(((station, wait)) => (station, true, wait)))
+  shift = play_with_undos(presses.map(((station, wait)) => (station, true, wait)))
   expect shift.log.stoppages.is_empty()
   for fix in [Fix.sent_at_once, :mechanic_at_each] {
-    expect_same_books(replay(shift.journal.entries, shift.line.ticks(), [fix]), shift.line)
+    expect_same_books(replay(shift.journal, shift.line.ticks(), [fix]), shift.line)
   }
 }

@@ -136,7 +136,7 @@ pub fn Shift.follow(edit self, order: Order) {
 
 fn Shift.jam(edit self, station: Station) {
   jam = @line.jam(station) else return
-  @journal.record(@line, :jam(station))
+  @journal.record(@line, :jam(jam))
   @log.add(@line, jam)
 }
 
@@ -167,7 +167,7 @@ fn Shift.undo_jam(edit self, station: Station) {
 
   jam = Cause { station, jam: @line.machine(station).jam }
   @line.mend(station)
-  @journal.record(@line, :undo_jam(station))
+  @journal.record(@line, :undo_jam(jam))
   @mechanic.drop_work(station)
   @lamps[Int(station)].forget(jam, @line.machine(station))
   @log.remove(jam)
