@@ -7,6 +7,7 @@ import ./lamp { Lamp, State }
 import ./line { Line }
 import ./mechanic { Mechanic, paces_between_machines }
 import ./motion { is_in_step }
+import ./own_jams { OwnJams, have_all_struck }
 import ./plant { Cause, Speed, Station, rated_cycle, ticks_per_second }
 import ./wear { Wear }
 
@@ -16,9 +17,6 @@ pub type Order =
   | undo_jam(Station)
   | send_mechanic(Station)
   | allow_breakdowns(Bool)
-
-// A jam that the supervisor started. It hides any random one that falls due while it's there.
-data OwnJam { number: Int, hides_breakdown: Bool = false }
 
 pub type Shift {
   pub readonly line: Line = Line(),
@@ -32,8 +30,7 @@ pub type Shift {
     List.filled(Station.all.size, history.empty<State>()),
   pub readonly past_culprits: History<Station> = history.empty<Station>(),
   wear: List<Wear>,
-  // The last one in each machine, which may have gone since.
-  own_jams: [OwnJam?; 5] = [none; 5],
+  own_jams: OwnJams = OwnJams(),
 }
   claim is_in_step(@line)
   // The journal has all that was done to the line.
@@ -44,9 +41,7 @@ pub type Shift {
   }
   // The mechanic's work never outlasts its jam, so each new one takes the full time.
   claim only_has_work_on_jams(@mechanic, @line)
-  claim every at in 0..5 {
-    (@own_jams[at]?.number else @line.jam_count) <= @line.jam_count
-  }
+  claim have_all_struck(@own_jams, @line)
   // Only an order makes a jam her own, and it stays hers for as long as it's there.
   claim every method except [follow, hand_over] { keeps_own_jams(old self, self) }
   claim every method { blame.leaves_old_jams_alone(old @line, @line) }
@@ -126,7 +121,7 @@ pub fn Shift.follow(edit self, order: Order) {
     }
     :jam(station) => if @line.machine(station).jam is none {
       @jam(station)
-      @own_jams[Int(station)] = OwnJam { number: @line.jam_count }
+      @own_jams.add(station, @line.jam_count)
     }
     :undo_jam(station) => if @can_undo(station) { @undo_jam(station) }
     :send_mechanic(station) => @mechanic.send_to(station)
@@ -141,9 +136,7 @@ fn Shift.jam(edit self, station: Station) {
 }
 
 // Whether the machine has a jam that the supervisor started herself.
-pub fn Shift.can_undo(self, station: Station) -> Bool {
-  @own_jams[Int(station)] is some(own) and @line.machine(station).jam == own.number
-}
+pub fn Shift.can_undo(self, station: Station) -> Bool { @own_jams.has(@line, station) }
 
 // The jam has left its machine and the log, and the mechanic's work on it is dropped. She stays
 // where she was sent, and the other machines' jams, repairs and rows in the log are as they were.
@@ -171,11 +164,11 @@ fn Shift.undo_jam(edit self, station: Station) {
   @mechanic.drop_work(station)
   @lamps[Int(station)].forget(jam, @line.machine(station))
   @log.remove(jam)
-  if @own_jams[Int(station)] is some(own) and own.hides_breakdown { @wear[Int(station)].put_off() }
+  if @own_jams.hides_breakdown(station) { @wear[Int(station)].put_off() }
 }
 
 // The supervisor takes the shift over as it stands, so the jams that are in it aren't her own.
-pub fn Shift.hand_over(edit self) { @own_jams = [none; 5] }
+pub fn Shift.hand_over(edit self) { @own_jams = OwnJams() }
 
 pub fn Shift.tick(edit self) {
   claim blame.charges_one_tick(old @line, @line)
@@ -243,7 +236,7 @@ fn Shift.wear_machines(edit self) {
 
     if not @wear[at].gives_out(@line.machine(station)) { continue }
     @jam(station)
-    if @can_undo(station) and edit @own_jams[at] is some(own) { own.hides_breakdown = true }
+    @own_jams.note_breakdown(@line, station)
   }
 }
 
