@@ -72,11 +72,11 @@ fn tick() {
   // A jam's slack has to be gone in the very tick that it's first charged.
   culprit = @shift.line.culprit()
   is_newly_charged = culprit?.jam is not none and culprit != @recent_shift.line.culprit()
-  if @shift.line.ticks() % @time_scale == 0 or is_newly_charged or @is_over { renew_forecasts() }
+  if @shift.line.ticks() % @time_scale == 0 or is_newly_charged or @is_over { renew_recent_shift() }
   if @is_over { finish() }
 }
 
-fn renew_forecasts() { @tabs[@open].recent_shift = @shift }
+fn renew_recent_shift() { @tabs[@open].recent_shift = @shift }
 
 fn finish() {
   @tabs[@open].is_playing = false
@@ -105,12 +105,12 @@ pub fn set_ticked(fix: Fix, is_ticked: Bool) { replays.set_ticked(@scenario, fix
 pub fn give(order: Order) {
   if @is_over { return }
   @tabs[@open].shift.follow(order)
-  renew_forecasts()
+  renew_recent_shift()
 }
 
 pub fn play_or_pause() {
   @tabs[@open].is_playing = not @is_playing and not @is_over
-  renew_forecasts()
+  renew_recent_shift()
 }
 
 pub fn set_time_scale(scale: Int) { @tabs[@open].time_scale = scale }

@@ -1,7 +1,7 @@
 // A machine's state in words, and the supervisor's controls for it.
 import icons { Icon }
 import ../figures { whole_seconds }
-import ../rules/forecast { ticks_of_slack }
+import ../rules/forecast { lesser_slack }
 import ../rules/plant { Speed, Station }
 import ../rules/shift { Shift }
 import ../session
@@ -52,7 +52,7 @@ pub view MachineCard(shift: Shift, station: Station) {
 
 // The race between the conveyors and the mechanic.
 view Countdown(shift: Shift, station: Station) {
-  live slack = ticks_of_slack(shift.line, station)
+  live slack = lesser_slack(shift.line, station)
   live repair = shift.ticks_to_mend(station)
 
   <span class.late={@slack is some(ticks) and ticks < @repair}>

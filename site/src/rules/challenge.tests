@@ -1,4 +1,4 @@
-import ./forecast { ticks_of_slack }
+import ./forecast { lesser_slack }
 import ./plant { Station }
 
 test "par can be beaten by someone who looks every two seconds for the jam with least slack" {
@@ -10,7 +10,7 @@ test "par can be beaten by someone who looks every two seconds for the jam with 
     if tick % 20 != 0 or is_nearly_done { continue }
     jammed = Station.all.filter(station => shift.line.machine(station).jam is not none)
     urgent =
-      jammed.min_by(station => ticks_of_slack(shift.line, station) else length) else Station.filler
+      jammed.min_by(station => lesser_slack(shift.line, station) else length) else Station.filler
     shift.follow(:send_mechanic(urgent))
   }
 

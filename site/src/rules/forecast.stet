@@ -1,4 +1,5 @@
-// How long the conveyors will hold out, found by running a copy of the line into the future.
+// How long the conveyors will hold out, found by running a copy of the line into the future. A
+// jam's slack is the ticks that are left in which to mend it before it's charged.
 import ./conveyor
 import ./line { Line }
 import ./plant { Station, ticks_per_second }
@@ -7,7 +8,7 @@ pub const horizon = 120 * ticks_per_second
 
 // The slack that a jam's card shows. It's the lesser of the time that's left if this is the only
 // jam, and if every other is left standing, since another can take away the bottleneck's cover.
-pub fn ticks_of_slack(line: Line, station: Station) -> Int? {
+pub fn lesser_slack(line: Line, station: Station) -> Int? {
   // A jam that's being charged never shows slack.
   claim if line.culprit() is some(cause)
       and cause.is_jam()
@@ -16,27 +17,29 @@ pub fn ticks_of_slack(line: Line, station: Station) -> Int? {
   }
 
   if line.culprit()?.jam is some(number) and line.machine(station).jam == number { return 0 }
-  alone = ticks_of_grace(line, station)
+  alone = slack_if_alone(line, station)
   has_others = line.machines.any(other => other.station != station and other.jam is not none)
-  if has_others and ticks_left(line, station, alone else horizon) is some(fewer) {
+  if has_others and slack_if_others_stay(line, station, alone else horizon) is some(fewer) {
     fewer
   } else {
     alone
   }
 }
 
-// The ticks left in which to mend a jam at this machine before it's charged, if it were the only
-// jam. It's none if it would be absorbed or covered for two minutes.
-pub fn ticks_of_grace(take line: Line, station: Station) -> Int? {
+// The slack if every other jam were mended now. It's none if this one would be absorbed or covered
+// for two minutes.
+pub fn slack_if_alone(take line: Line, station: Station) -> Int? {
   for other in Station.all {
     if other != station { line.mend(other) }
   }
 
-  ticks_left(line, station, horizon)
+  slack_if_others_stay(line, station, horizon)
 }
 
-// The same with the line's other jams left in it, looking no further ahead than `limit`.
-fn ticks_left(take line: Line, station: Station, limit: Int) -> Int? {
+// The slack if no other jam is mended, looking no further ahead than `limit`.
+fn slack_if_others_stay(take line: Line, station: Station, limit: Int) -> Int? {
+  // At 4× and 16×, a card's line can be a few ticks old, and so lack a random jam that has just
+  // struck. This puts that jam in, and otherwise does nothing.
   _ = line.jam(station)
   jam = line.machine(station).jam
 

@@ -4,15 +4,15 @@ import ./plant { Cause, Speed }
 // Each conveyor gives 14 s, and the labeler and the packer each have a bottle to finish first.
 test "the further a jam is from the filler, the longer it takes to be felt" {
   line = line_after(30)
-  expect Station.all.filter_map(station => ticks_of_grace(line, station)) == [140, 0, 140, 290, 430]
+  expect Station.all.filter_map(station => slack_if_alone(line, station)) == [140, 0, 140, 290, 430]
 }
 
 test "a forecast ignores the other jams, but not the room that they've used up" {
   var line = line_after(30)
   _ = line.jam(:capper)
-  expect ticks_of_grace(line, :packer) == 430
+  expect slack_if_alone(line, :packer) == 430
   for _ in 0..100 { line.tick() }
-  expect ticks_of_grace(line, :capper) == 40
+  expect slack_if_alone(line, :capper) == 40
 }
 
 test "beside a slow machine, a jam is free if it's mended within its slack, and not a tick later" {
@@ -21,19 +21,19 @@ test "beside a slow machine, a jam is free if it's mended within its slack, and 
   line.set_speed(:labeler, :slow)
   for _ in 0..1300 + each(0..15) { line.tick() }
   jam = line.jam(station) else panic("it wasn't jammed")
-  grace = ticks_of_grace(line, station) else panic("the labeler runs short within two minutes")
+  slack = slack_if_alone(line, station) else panic("the labeler runs short within two minutes")
 
   // Even after the capper, it has over 15 bottles to spare, which take 1.5 s each.
-  expect grace >= 225
+  expect slack >= 225
   ticks_late = each(0, 1)
-  expect cost_of_waiting(line, jam, grace + ticks_late) == ticks_late
+  expect cost_of_waiting(line, jam, slack + ticks_late) == ticks_late
 }
 
 type Tick = Int where 0 <= it < 400
 data Trouble { speed: Speed, jams_at: Tick? }
 
 fn expect_true_slack(line: Line, jam: Cause) {
-  slack = ticks_of_slack(line, jam.station)
+  slack = lesser_slack(line, jam.station)
   if line.culprit() == jam {
     expect slack == 0
     return

@@ -1,5 +1,5 @@
 // The log of a shift's jams, and how each has turned out.
-import ./forecast { ticks_of_grace }
+import ./forecast { slack_if_alone }
 import ./journal { Journal }
 import ./line { Line }
 import ./plant { Cause }
@@ -7,11 +7,12 @@ import ./plant { Cause }
 pub data Stoppage {
   jam: Cause,
   began: Int,
-  // The ticks of downtime that would go uncharged when it began, if it were the only jam.
-  slack: Int,
+  // The ticks of downtime that would go uncharged if it were the only jam, as forecast when it
+  // began.
+  free_downtime: Int,
   // Whether the filler did any work while this had its machine broken.
   has_filler_run: Bool = false,
-  // Whether the filler stood idle before this was over, which stretches the slack.
+  // Whether the filler stood idle before this was over, which lets more downtime go free.
   has_filler_stood: Bool = false,
 }
 
@@ -22,9 +23,11 @@ pub fn JamLog.new() -> JamLog { JamLog { stoppages: [] } }
 
 // Logs a jam that has just struck.
 pub fn JamLog.add(edit self, line: Line, jam: Cause) {
-  grace = ticks_of_grace(line, jam.station) else forecast.horizon
-  slack = grace - line.machine(jam.station).ticks_to_finish()
-  @stoppages.push(Stoppage { jam, began: line.ticks(), slack })
+  slack = slack_if_alone(line, jam.station) else forecast.horizon
+
+  // The machine isn't down until it has finished its bottle.
+  free_downtime = slack - line.machine(jam.station).ticks_to_finish()
+  @stoppages.push(Stoppage { jam, began: line.ticks(), free_downtime })
 }
 
 pub fn JamLog.remove(edit self, jam: Cause) { @stoppages.retain(stoppage => stoppage.jam != jam) }
@@ -67,6 +70,6 @@ pub fn outcome(line: Line, stoppage: Stoppage) -> Outcome {
   if line.machine(jam.station).jam == jam.jam { return :ongoing }
   if line.charged(jam) != 0 { return :costly }
   if line.may_yet_charge(jam) { return :closing_in }
-  was_sheltered = stoppage.has_filler_stood and line.downtime(jam) > stoppage.slack
+  was_sheltered = stoppage.has_filler_stood and line.downtime(jam) > stoppage.free_downtime
   if stoppage.has_filler_run and not was_sheltered { :absorbed } else { :hidden }
 }

@@ -6,7 +6,7 @@ test "jamming a machine twice makes one stoppage" {
   shift.follow(:jam(:capper))
   shift.follow(:jam(:capper))
   expect shift.log.stoppages
-    == [Stoppage { jam: Cause { station: :capper, jam: 1 }, began: 600, slack: 140 }]
+    == [Stoppage { jam: Cause { station: :capper, jam: 1 }, began: 600, free_downtime: 140 }]
 }
 
 test "a rinser's jam isn't judged until its gap has crossed the conveyor" {

@@ -56,7 +56,7 @@ test "beside a slow machine, a jam that uses all of its slack is still absorbed"
   run_ticks(edit shift, 600 + each(0..15))
   shift.follow(:jam(:labeler))
   stoppage = shift.log.stoppages[0]
-  while shift.line.downtime(stoppage.jam) < stoppage.slack + ticks_over { shift.tick() }
+  while shift.line.downtime(stoppage.jam) < stoppage.free_downtime + ticks_over { shift.tick() }
   shift.line.mend(:labeler)
   expect outcome(shift.line, shift.log.stoppages[0]) == verdict
 }
