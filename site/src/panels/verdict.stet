@@ -10,72 +10,81 @@ pub view Verdict(shift: Shift) {
   live tone = if @blamed is some(cause) { source_of(cause).kind.name } else { "running" }
 
   <p class="verdict tone-{@tone}" role="status">
-    <strong>{@words.0}</strong>
+    <strong>{@words.headline}</strong>
     " "
-    <span>{@words.1}</span>
+    <span>{@words.detail}</span>
   </p>
 }
 
 // A headline, and a sentence to follow it.
-fn verdict(shift: Shift) -> (Text, Text) {
+data Words { headline: Text, detail: Text }
+
+// What the filler is waiting for. A rinser's jam leaves a gap, which can arrive after the jam has
+// gone. Any other that has gone is still the cause until the next tick, which may wait for "Play".
+type Trouble = slow_machine | jam | gap_after_repair | gap_after_undo | just_undone
+
+// A machine that has jammed again counts as jammed, whatever became of its last jam.
+fn trouble_from(shift: Shift, cause: Cause) -> Trouble {
+  if not cause.is_jam() { return :slow_machine }
+  if shift.line.machine(cause.station).jam is not none { return :jam }
+  match (cause.station, shift.journal.was_undone(cause)) {
+    (:rinser, false) => :gap_after_repair
+    (:rinser, true) => :gap_after_undo
+    (_, false) => :jam
+    (_, true) => :just_undone
+  }
+}
+
+fn verdict(shift: Shift) -> Words {
   line = shift.line
-  if line.stopped_by() is some(jam)
-      and shift.journal.was_undone(jam)
-      and line.machine(jam.station).jam is none {
-    return after_undo(line, jam)
+  cause = line.stopped_by() else shift.blamed() else return all_clear(line)
+  trouble = trouble_from(shift, cause)
+  match (trouble, line.covered_by) {
+    (:just_undone, none) => undone(cause, "The filler's idle time stays charged.")
+    (:just_undone, some(bottleneck)) =>
+      undone(cause, "The filler's idle time stays charged to the slow {bottleneck.name}.")
+    (_, some(bottleneck)) => covered(cause, bottleneck)
+    (:gap_after_undo, none) => undone(cause, "The gap that it left is still starving the filler.")
+    (_, none) => Words { headline: accusation(cause), detail: evidence(line, cause, trouble) }
   }
-
-  if shift.blamed() is some(cause) { accusation(line, cause) } else { all_clear(line) }
 }
 
-// Only a rinser's jam stops the filler once it's undone. Any other is seen here until the next
-// tick.
-fn after_undo(line: Line, jam: Cause) -> (Text, Text) {
-  detail = match (jam.station, line.covered_by) {
-    (:rinser, some(bottleneck)) => return covered(jam, bottleneck)
-    (:rinser, none) => "The gap that it left is still starving the filler."
-    (_, some(bottleneck)) => "The filler's idle time stays charged to the slow {bottleneck.name}."
-    (_, none) => "The filler's idle time stays charged."
-  }
-
-  ("The {jam.station.name}'s jam has been undone.", detail)
+fn undone(jam: Cause, detail: Str) -> Words {
+  Words { headline: "The {jam.station.name}'s jam has been undone.", detail }
 }
 
-fn accusation(line: Line, cause: Cause) -> (Text, Text) {
-  if line.covered_by is some(bottleneck) and line.stopped_by() is some(jam) {
-    return covered(jam, bottleneck)
+fn covered(jam: Cause, bottleneck: Station) -> Words {
+  stoppage = if jam.station == :filler {
+    "The filler is jammed"
+  } else {
+    "The {jam.station.name}'s jam has stopped the filler"
   }
 
+  Words {
+    headline: "{stoppage}, but the slow {bottleneck.name} pays.",
+    detail: "It sets the line's pace, and is still at work.",
+  }
+}
+
+fn accusation(cause: Cause) -> Text {
   name = cause.station.name
   state = if cause.station == :rinser { "starved" } else { "blocked" }
-  headline = if cause.station == :filler {
+  if cause.station == :filler {
     "The filler is jammed."
   } else if cause.is_jam() {
     "The filler is {state} by the {name}'s jam."
   } else {
     "The filler keeps being {state} by the slow {name}."
   }
-
-  (headline, evidence(line, cause))
 }
 
-fn covered(jam: Cause, bottleneck: Station) -> (Text, Text) {
-  why = "It sets the line's pace, and is still at work."
-  ("{covered_trouble(jam)}, but the slow {bottleneck.name} pays.", why)
-}
-
-fn covered_trouble(jam: Cause) -> Text {
-  if jam.station == :filler { return "The filler is jammed" }
-  "The {jam.station.name}'s jam has stopped the filler"
-}
-
-fn evidence(line: Line, cause: Cause) -> Text {
+fn evidence(line: Line, cause: Cause, trouble: Trouble) -> Text {
   if cause.station != :filler and line.machine(:filler).is_broken() {
     return "It's broken too, but it would be standing idle anyway."
   }
 
   match cause.station {
-    :rinser if cause.is_jam() and line.machine(:rinser).jam is none =>
+    :rinser if trouble == :gap_after_repair =>
       "The rinser has been mended, but the gap that it left is still arriving."
     :rinser => "The queue of rinsed bottles has run out."
     :filler => "No conveyor can absorb that, so every second counts."
@@ -85,7 +94,7 @@ fn evidence(line: Line, cause: Cause) -> Text {
   }
 }
 
-fn all_clear(line: Line) -> (Text, Text) {
+fn all_clear(line: Line) -> Words {
   absorbed = Station.all.filter(station => is_being_absorbed(line, station))
   speed = line.machine(:filler).speed
   headline = if speed == :rated {
@@ -100,7 +109,7 @@ fn all_clear(line: Line) -> (Text, Text) {
     else => "So far, the conveyors are absorbing {absorbed.size} jams."
   }
 
-  (headline, detail)
+  Words { headline, detail }
 }
 
 fn is_being_absorbed(line: Line, station: Station) -> Bool {

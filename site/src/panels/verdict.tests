@@ -195,8 +195,8 @@ test "a covered jam that's undone while paused is said to be gone, and the label
 type Wait = Int where 0 <= it <= 300
 
 fn expect_true_words(shift: Shift) {
-  (line, (headline, detail)) = (shift.line, verdict(shift))
-  words = "{headline} {detail}"
+  (line, banner) = (shift.line, verdict(shift))
+  words = "{banner.headline} {banner.detail}"
   if line.culprit() is some(charged) { expect words.contains(charged.station.name) }
   for station in Station.all {
     if words.contains("{station.name}'s jam has been undone") {
