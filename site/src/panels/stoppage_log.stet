@@ -7,7 +7,7 @@ import ../rules/plant { Station }
 import ../rules/shift { Shift }
 import ../session { rows_on_a_page }
 
-pub data Entry {
+pub data LogRow {
   number: Int,
   station: Station,
   began: Int,
@@ -16,7 +16,7 @@ pub data Entry {
   outcome: Outcome,
 }
 
-pub Entry is fields.Fields
+pub LogRow is fields.Fields
 
 pub view StoppageLog(shift: Shift) {
   live columns = [
@@ -25,11 +25,11 @@ pub view StoppageLog(shift: Shift) {
     data_table.column("lasted", "Lasted", numeric: true),
     data_table.column("cost", "Lost", numeric: true),
   ]
-  live rows = entries(shift)
+  live rows = log_rows(shift)
   live undone = charged_to_undone(shift.line, shift.journal)
   live table = data_table.table(
     @rows,
-    entry => "{entry.number}",
+    row => "{row.number}",
     @columns,
     session.log_query,
     default_sort: "-began",
@@ -43,12 +43,12 @@ pub view StoppageLog(shift: Shift) {
     cards={false}
     empty="No jams logged."
   >
-    view cell(entry, field) {
+    view cell(row, field) {
       match field {
-        "station" => "{entry.station.title}"
-        "began" => "{clock_time(entry.began)}"
-        "lasted" => "{seconds(entry.lasted)}"
-        else => <span class="cost {entry.outcome.name}">{cost_text(entry)}</span>
+        "station" => "{row.station.title}"
+        "began" => "{clock_time(row.began)}"
+        "lasted" => "{seconds(row.lasted)}"
+        else => <span class="cost {row.outcome.name}">{cost_text(row)}</span>
       }
     }
   </data_table.Table>
@@ -59,15 +59,15 @@ pub view StoppageLog(shift: Shift) {
 }
 
 pub fn stoppage_summary(shift: Shift) -> Text {
-  absorbed = entries(shift).count(entry => entry.outcome == :absorbed)
+  absorbed = log_rows(shift).count(row => row.outcome == :absorbed)
   "{absorbed} of {shift.log.stoppages.size} absorbed by the conveyors"
 }
 
-fn entries(shift: Shift) -> List<Entry> {
+fn log_rows(shift: Shift) -> List<LogRow> {
   List.filled_by(shift.log.stoppages.size, number => {
     stoppage = shift.log.stoppages[number]
     jam = stoppage.jam
-    Entry {
+    LogRow {
       number,
       station: jam.station,
       began: stoppage.began,
@@ -78,11 +78,11 @@ fn entries(shift: Shift) -> List<Entry> {
   })
 }
 
-fn cost_text(entry: Entry) -> Text {
-  match entry.outcome {
-    :ongoing | :closing_in => "{decimal(entry.cost)} so far"
+fn cost_text(row: LogRow) -> Text {
+  match row.outcome {
+    :ongoing | :closing_in => "{decimal(row.cost)} so far"
     :absorbed => "Absorbed"
     :hidden => "Idle anyway"
-    :costly => "{decimal(entry.cost)} bottles"
+    :costly => "{decimal(row.cost)} bottles"
   }
 }

@@ -1,5 +1,4 @@
 // What each fix would have gained, had it been there from the start of the shift.
-import fields
 import icons { Icon }
 import extra/data_table
 import ../figures { clock_time, percent, signed_decimal, signed_whole }
@@ -38,41 +37,32 @@ pub view Busy() {
   " Replaying…"
 }
 
-pub data Entry { fix: Fix, gain: Int, packed: Int }
-pub Entry is fields.Fields
-
 view Gains(rows: [Row], ticked: [Fix]) {
   live columns = [
     data_table.column("name", "Fix", cell_class: "wrap", has_data: false),
-    data_table.column("gain", "Gain", sortable: false),
-    data_table.column("packed", "Packed", sortable: false),
+    data_table.column("gain.tenths", "Gain", sortable: false),
+    data_table.column("gain.packed", "Packed", sortable: false),
   ]
-  live entries =
-    rows.map(row => Entry { fix: row.fix, gain: row.gain.tenths, packed: row.gain.packed })
-  live table = data_table.table(@entries, entry => fix_name(entry.fix), @columns)
+  live table = data_table.table(rows, row => fix_name(row.fix), @columns)
 
   <data_table.Table table={@table} label="Fixes" class="fixes" cards={false}>
-    view cell(entry, field) {
+    view cell(row, field) {
       match field {
-        "name" => <Choice
-          fix={entry.fix}
-          is_ticked={ticked.has(entry.fix)}
-          does_worse={Gain { tenths: entry.gain, packed: entry.packed }.does_worse()}
-        />
-        "gain" => <GainBar tenths={entry.gain} rows={rows}/>
-        else => <Packed difference={entry.packed}/>
+        "name" => <Choice row={row} is_ticked={ticked.has(row.fix)}/>
+        "gain.tenths" => <GainBar tenths={row.gain.tenths} rows={rows}/>
+        else => <Packed difference={row.gain.packed}/>
       }
     }
   </data_table.Table>
 }
 
-view Choice(fix: Fix, is_ticked: Bool, does_worse: Bool) {
+view Choice(row: Row, is_ticked: Bool) {
   <span class="choice">
     <label>
-      <input type="checkbox" checked={is_ticked} on.change={session.set_ticked(fix, checked)}/>
-      <span class="fix">{fix_name(fix)}</span>
+      <input type="checkbox" checked={is_ticked} on.change={session.set_ticked(row.fix, checked)}/>
+      <span class="fix">{fix_name(row.fix)}</span>
     </label>
-    if does_worse { <span class="badge danger">"Does worse"</span> }
+    if row.gain.does_worse() { <span class="badge danger">"Does worse"</span> }
   </span>
 }
 

@@ -1,4 +1,5 @@
 // What each fix would have gained, found by replaying the shift with it.
+import fields
 import ./journal { Entry, Journal, jams_not_undone }
 import ./losses
 import ./plant { Station }
@@ -8,10 +9,13 @@ import ./shift { Shift }
 // A shift up to one moment: what's needed to replay it, and the figures that a replay has to beat.
 pub data Recording { journal: Journal, ticks: Int, tenths_lost: Int, packed: Int }
 
-// How many fewer tenths of a bottle were lost, and how many more bottles were packed. Either is
-// negative if the replay did worse.
+// How many fewer tenths of a bottle were lost, and how many more bottles were packed. Either can be
+// negative, which by itself doesn't mean that the fix `does_worse`.
 pub data Gain { tenths: Int, packed: Int }
 pub data Row { fix: Fix, gain: Gain }
+
+// This lets a table show the rows as they are.
+pub Row is fields.Fields
 
 pub fn Gain.does_worse(self) -> Bool {
   // The supervisor is never warned off a fix that packs more, or that loses no more.
