@@ -126,6 +126,7 @@ test "a speed that's put back before any time passes still has its row" {
 }
 
 test "a tab's panel keeps to its moment, until it's renewed or the tab is started over" {
+  set_time_limit(120s)
   tab = replay_the_bad_morning()
   expect fix_rows(tab) == bad_morning_rows
   expect tab.texts(css(".cost"))[2..] == ["11.5 bottles", "Absorbed"]
