@@ -39,6 +39,10 @@ pub type Shift {
   claim every stoppage in @log.stoppages {
     stoppage.jam.jam is some(number) and number <= @line.jam_count
   }
+  // Nothing but an undo makes a jam count as undone.
+  claim every method except [follow, undo_jam] {
+    identical(@journal.undone_jams, old @journal.undone_jams)
+  }
   // The mechanic's work never outlasts its jam, so each new one takes the full time.
   claim only_has_work_on_jams(@mechanic, @line)
   claim have_all_struck(@own_jams, @line)
@@ -100,6 +104,8 @@ pub fn Shift.follow(edit self, order: Order) {
     :allow_breakdowns(are_allowed) => @has_breakdowns == are_allowed
   }
 
+  claim order is :undo_jam(_) or identical(@journal.undone_jams, old @journal.undone_jams)
+
   // No order takes a jam away, except one to undo that very jam, if it's her own. A jam is her own
   // just if her order started it.
   claim every station: Station {
@@ -138,12 +144,16 @@ fn Shift.jam(edit self, station: Station) {
 // Whether the machine has a jam that the supervisor started herself.
 pub fn Shift.can_undo(self, station: Station) -> Bool { @own_jams.has(@line, station) }
 
-// The jam has left its machine and the log, and the mechanic's work on it is dropped. She stays
-// where she was sent, and the other machines' jams, repairs and rows in the log are as they were.
+// The jam has left its machine and the log, it alone is newly known as undone, and the mechanic's
+// work on it is dropped. She stays where she was sent, and the other machines' jams, repairs and
+// rows in the log are as they were.
 spec fn has_undone(before: Shift, after: Shift, station: Station) -> Bool {
   undone = Cause { station, jam: before.line.machine(station).jam }
   after.line.machine(station).jam is none
     and after.log.stoppages == before.log.stoppages.filter(stoppage => stoppage.jam != undone)
+    and (every jam: Cause {
+      after.journal.was_undone(jam) == (jam == undone or before.journal.was_undone(jam))
+    })
     and is_untouched(after.mechanic, station)
     and after.mechanic.post == before.mechanic.post
     and after.mechanic.position == before.mechanic.position
