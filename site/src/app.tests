@@ -1,7 +1,30 @@
 import test_tabs { css, open_tab, wait }
-import ./helpers { open_clean_line, play, text }
+import ./helpers { chart_rows, fix_rows, log_times, open_clean_line, play, text }
 
 with test_tabs
+
+test "the shift that README.md takes a newcomer through runs as shown" {
+  set_time_limit(120s)
+  tab = open_tab("/")
+  tab.set_frame_rate(4)
+  for button in ["Five-minute shift", "Send mechanic to the rinser", "16×", "Play"] {
+    tab.click(button)
+  }
+
+  wait(20s)
+  tab.click("Look at the line")
+  expect text(tab, ".verdict strong") == "The filler is blocked by the labeler's jam."
+  expect chart_rows(tab) == ["Labeler jams 228.0"]
+  expect tab.texts(css(".stoppages td:nth-child(1)")) == ["Rinser", "Labeler"]
+  expect log_times(tab) == ["0:44", "0:43"]
+  expect tab.texts(css(".cost")) == ["Absorbed", "228.0 so far"]
+  expect fix_rows(tab) == [
+    "No labeler jams 221.0 (+243)",
+    "A mechanic at every machine 221.0 (+243)",
+    "Mechanic sent at once 204.0 (+226)",
+    "No rinser jams 0.0 (0)",
+  ]
+}
 
 test "time runs at the chosen rate, and stops for a pause" {
   tab = open_tab("/")
