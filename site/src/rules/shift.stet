@@ -104,6 +104,7 @@ pub fn Shift.follow(edit self, order: Order) {
     :allow_breakdowns(are_allowed) => @has_breakdowns == are_allowed
   }
 
+  // No other order makes a jam count as undone.
   claim order is :undo_jam(_) or identical(@journal.undone_jams, old @journal.undone_jams)
 
   // No order takes a jam away, except one to undo that very jam, if it's her own. A jam is her own
